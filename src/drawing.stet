@@ -1,0 +1,47 @@
+// Draws the cliff face, with three characters for each column and a line for each row.
+import ./cliff { Cliff, Ground, Spot, column_count, row_count, row_height }
+
+const legend = "      .  meadow   ::: scree   | | ravine   ### crag   [S] town"
+
+table ground_cell(ground: Ground) -> Str {
+  :meadow => " . "
+  :scree  => ":::"
+  :ravine => "| |"
+  :crag   => "###"
+}
+
+// A slope that hasn't been surveyed is blank, apart from its number in the middle.
+fn terrain_cell(face: Cliff, row: Int, column: Int) -> Text {
+  spot = Spot { column, height: row * row_height }
+  slope = spot.slope() else return "^^^"
+  if face.ground_at(spot) is some(ground) { return ground_cell(ground) }
+  is_middle = row % cliff.slope_rows == cliff.slope_rows / 2
+    and column % cliff.slope_columns == cliff.slope_columns / 2
+  if is_middle { "?{slope}".pad_end(3) } else { "   " }
+}
+
+pub fn draw(face: Cliff) -> List<Text> {
+  var cells = List.filled_by(row_count + 1, row => {
+    List.filled_by(column_count, column => terrain_cell(face, row, column))
+  })
+
+  var margins: List<Text> = List.filled(row_count + 1, "")
+  margins[row_count] = "Plateau"
+  margins[0] = "Harbour B 0"
+  cells[0][cliff.harbour.column] = "[H]"
+  for platform in face.platforms {
+    Spot { column, height } = platform.spot
+    cells[height / row_height][column] = "[{platform.town.title.first_bytes(1)}]"
+    margins[height / row_height] = "{platform.town.title} {cliff.column_letter(column)} {height}"
+  }
+
+  letters = List.filled_by(column_count, column => "{cliff.column_letter(column)}").join("  ")
+  var lines: List<Text> = ["  ft  {letters}"]
+  for row in reverse 0..=row_count {
+    height = "{row * row_height}".pad_start(4)
+    text = "{height} {cells[row].join("")} {margins[row]}"
+    lines.push(text.trim_end())
+  }
+
+  lines + ["      {letters}", legend]
+}

@@ -1,0 +1,16 @@
+import cli
+import ./cliff { Cliff }
+import ./drawing
+
+// Build and run a railway from the coast up to the plateau.
+data Options {
+  cliff: Int = 1,  // which cliff to climb; each number gives a different one
+}
+
+Options is cli.Cli { cliff as "--cliff N" }
+
+fn main() -> u8 {
+  options = cli.read<Options>("railway") catch e { return cli.report(e) }
+  for line in drawing.draw(Cliff(options.cliff)) { Console.print(line) }
+  0
+}
