@@ -110,3 +110,12 @@ pub fn Cliff.ground_at(self, spot: Spot) -> Ground? {
 pub fn Cliff.is_surveyed(self, slope: Slope) -> Bool { @surveyed.has(slope) }
 
 pub fn Cliff.survey(edit self, slope: Slope) { @surveyed.push_unique(slope) }
+
+// Whether track that ends at this spot joins the town.
+pub fn Cliff.is_station(self, town: Town, spot: Spot) -> Bool {
+  if town is :plateau {
+    spot.height == plateau_height
+  } else {
+    @platforms.has(Platform { town, spot })
+  }
+}

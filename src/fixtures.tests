@@ -1,0 +1,24 @@
+// Helpers that several modules' tests share.
+import ./cliff { Cliff }
+import ./track { Grade, Line, SpurColumns }
+
+pub fn surveyed_cliff(number: Int = 1) -> Cliff {
+  var face = Cliff(number)
+  for slope in 1..=cliff.slope_count { face.survey(slope) }
+  face
+}
+
+pub type Leg = lengths(count: Int, Grade) | spur(SpurColumns)
+
+pub fn planned_line(legs: [Leg]) -> Line {
+  face = surveyed_cliff()
+  var line = Line()
+  for leg in legs {
+    match leg {
+      :lengths(count, grade) => for _ in 0..count { line.plan_length(face, grade) }
+      :spur(columns) => line.plan_spur(face, columns)
+    }
+  }
+
+  line
+}

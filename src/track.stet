@@ -1,0 +1,178 @@
+// The line: one chain of pieces from the harbour, of which the first part is finished and the rest
+// is only planned.
+import ./cliff { Cliff, Ground, Slope, Spot, Town, column_count, harbour, plateau_height }
+
+pub const feet_per_percent = 10  // How far one length climbs for each 1% of grade.
+pub const max_grade = 6
+pub const max_spur_columns = 4
+pub const places_per_column = 5  // A wagon takes one place on a spur.
+
+pub type Grade = Int where 0 <= it <= max_grade
+pub type SpurColumns = Int where 1 <= it <= max_spur_columns
+
+pub table Heading | step: Int {
+  east            | 1
+  west            | -1
+}
+
+// A length crosses one column. A spur runs level, straight on from the end of the line, and trains
+// back out of it the other way.
+pub type Shape = length(Grade) | spur(SpurColumns)
+
+pub data Piece {
+  start: Spot,
+  heading: Heading,  // The way that a train from the harbour enters it.
+  shape: Shape,
+  grounds: List<Ground>,  // One for each column that it covers.
+}
+
+pub type Refusal =
+  | already_at_plateau
+  | off_the_face
+  | above_plateau(excess: Int)
+  | unsurveyed(Slope)
+  | level_after_spur
+  | spur_without_length
+  | not_ahead
+  | not_climbable
+  | too_steep
+
+// Where the next piece has to start.
+pub fn Piece.end(self) -> Spot {
+  match @shape {
+    :length(grade) => Spot {
+      column: @start.column + @heading.step,
+      height: @start.height + grade * feet_per_percent,
+    }
+    :spur(_) => @start
+  }
+}
+
+pub fn Piece.exit_heading(self) -> Heading {
+  if @shape is :length(_) { @heading } else if @heading is :east { :west } else { :east }
+}
+
+pub fn Piece.price(self) -> Int { @grounds.sum(ground => ground.price) }
+
+pub fn Piece.supplies(self) -> Int { @grounds.sum(ground => ground.supplies) }
+
+pub fn end_of(pieces: [Piece]) -> Spot { pieces.last()?.end() else harbour }
+
+pub type Line { pub readonly pieces: List<Piece> = [], pub readonly finished_count: Size = 0 }
+  claim @finished_count <= @pieces.size
+
+  // The line starts at the harbour, and each piece starts exactly where the one before it ends.
+  claim if @pieces.size > 0 { @pieces[0].start == harbour }
+  claim every i in 1..@pieces.size { @pieces[i].start == @pieces[i - 1].end() }
+
+  // It never rises above the plateau.
+  claim every piece in @pieces { piece.end().height <= plateau_height }
+
+  // Finished track is never changed or taken up.
+  claim every method {
+    old @finished_count <= @finished_count
+      and every i in 0..old @finished_count { @pieces[i] == (old @pieces)[i] }
+  }
+
+pub fn Line.new() -> Line { Line {} }
+
+pub fn Line.finished(self) -> [Piece] { @pieces[..@finished_count] }
+
+pub fn Line.planned(self) -> [Piece] { @pieces[@finished_count..] }
+
+// The far end of the plan.
+pub fn Line.tip(self) -> Spot { end_of(@pieces) }
+
+pub fn Line.heading(self) -> Heading { @pieces.last()?.exit_heading() else :east }
+
+fn surveyed_ground(face: Cliff, spot: Spot) -> Ground {
+  face.ground_at(spot)
+    else fail Refusal.unsurveyed(spot.slope() else panic("the plateau needs no survey"))
+}
+
+// The outermost columns are kept for spurs, so that the line always has room to reverse.
+fn is_open_to_lengths(column: Int) -> Bool { 1 <= column < column_count - 1 }
+
+pub fn Line.plan_length(edit self, face: Cliff, grade: Grade) {
+  start = @tip()
+  heading = @heading()
+  end = Spot {
+    column: start.column + heading.step,
+    height: start.height + grade * feet_per_percent,
+  }
+
+  if start.height == plateau_height { fail Refusal.already_at_plateau }
+  if not is_open_to_lengths(end.column) { fail Refusal.off_the_face }
+  if end.height > plateau_height { fail Refusal.above_plateau(end.height - plateau_height) }
+
+  // It would lie on top of the track that led into the spur.
+  if grade == 0 and @pieces.last()?.shape is some(:spur(_)) { fail Refusal.level_after_spur }
+
+  ground = surveyed_ground(face, end)
+  @pieces.push(Piece { start, heading, shape: :length(grade), grounds: [ground] })
+}
+
+pub fn Line.plan_spur(edit self, face: Cliff, columns: SpurColumns) {
+  start = @tip()
+  heading = @heading()
+  if start.height == plateau_height { fail Refusal.already_at_plateau }
+  if @pieces.last()?.shape is not some(:length(_)) { fail Refusal.spur_without_length }
+  if not (0 <= start.column + columns * heading.step < column_count) { fail Refusal.off_the_face }
+
+  var grounds = List<Ground>()
+  for distance in 1..=columns {
+    spot = Spot { ..start, column: start.column + distance * heading.step }
+    grounds.push(surveyed_ground(face, spot))
+  }
+
+  @pieces.push(Piece { start, heading, shape: :spur(columns), grounds })
+}
+
+// Returns the gentlest grades that lead straight on from the tip to exactly this spot. The steeper
+// ones come first, since the line has to climb as it leaves a spur.
+pub fn Line.grades_to(self, target: Spot) -> List<Grade> {
+  lengths = (target.column - @tip().column) * @heading().step
+  if lengths <= 0 { fail Refusal.not_ahead }
+  if target.height < @tip().height { fail Refusal.not_climbable }
+  rise = target.height - @tip().height
+  if rise % feet_per_percent != 0 { fail Refusal.not_climbable }
+
+  percent = rise / feet_per_percent
+  if percent > lengths * max_grade { fail Refusal.too_steep }
+  List.filled_by(lengths, i => Grade(percent / lengths + if i < percent % lengths { 1 } else { 0 }))
+}
+
+// Drops up to `count` pieces from the end of the plan.
+pub fn Line.unplan(edit self, count: Size) {
+  @pieces.truncate(max(@pieces.size - count, @finished_count))
+}
+
+pub fn Line.finish_next(edit self) {
+  require @finished_count < @pieces.size
+
+  @finished_count += 1
+}
+
+// Returns the part of `pieces` that leads from the harbour to the town, if they join it. They can
+// join the plateau in any column.
+pub fn route_to(pieces: [Piece], face: Cliff, town: Town) -> [Piece]? {
+  claim if result is some(route) {
+    0 < route.size <= pieces.size and route == pieces[..route.size]
+  }
+
+  // Track that passes above or below a town doesn't join it.
+  claim if result is some(route) {
+    if town == :plateau {
+      end_of(route).height == plateau_height
+    } else {
+      any platform in face.platforms { platform.town == town and platform.spot == end_of(route) }
+    }
+  }
+
+  claim if result is none {
+    every piece in pieces { not face.is_station(town, piece.end()) }
+  }
+
+  last = try pieces.find_where(piece => face.is_station(town, piece.end()))
+  pieces[..last + 1]
+}

@@ -1,0 +1,78 @@
+import ./fixtures { planned_line, surveyed_cliff }
+
+test "a switchback turns the line back above itself" {
+  line = planned_line([:lengths(5, 3), :spur(2), :lengths(2, 4)])
+  expect line.tip() == Spot { column: 4, height: 230 }
+  expect line.heading() == :west
+}
+
+test "a piece costs what the ground under it does" {
+  piece = Piece { start: harbour, heading: :east, shape: :spur(2), grounds: [:meadow, :crag] }
+  expect piece.price() == Ground.meadow.price + Ground.crag.price
+  expect piece.supplies() == Ground.meadow.supplies + Ground.crag.supplies
+}
+
+test "track that can't be laid is refused" {
+  expect planned_line([:lengths(19, 1)]) fails :off_the_face
+  expect planned_line([:lengths(18, 1), :spur(2)]) fails :off_the_face
+  expect planned_line([:spur(1)]) fails :spur_without_length
+  expect planned_line([:lengths(1, 1), :spur(1), :spur(1)]) fails :spur_without_length
+  expect planned_line([:lengths(1, 1), :spur(1), :lengths(1, 0)]) fails :level_after_spur
+}
+
+test "the line has to meet the plateau exactly, and ends there" {
+  var line = planned_line([:lengths(18, 6), :spur(1), :lengths(2, 4)])
+  expect line.plan_length(surveyed_cliff(), 6) fails :above_plateau(20)
+  expect route_to(line.pieces, surveyed_cliff(), :plateau) is none
+  line.plan_length(surveyed_cliff(), 4)
+  expect route_to(line.pieces, surveyed_cliff(), :plateau)?.size == 22
+  expect line.plan_length(surveyed_cliff(), 0) fails :already_at_plateau
+  expect line.plan_spur(surveyed_cliff(), 1) fails :already_at_plateau
+}
+
+test "neither a length nor a spur goes on ground that hasn't been surveyed" {
+  var line = planned_line([:lengths(5, 1)])
+  expect line.plan_length(Cliff(1), 1) fails :unsurveyed(2)
+  expect line.plan_spur(Cliff(1), 1) fails :unsurveyed(2)
+}
+
+test "track joins the sawmill at I 150, and not 10 ft above or below it" {
+  last_grade = each(2, 3, 4)
+  line = planned_line([:lengths(6, 2), :lengths(1, last_grade), :lengths(2, 0)])
+  route = route_to(line.pieces, surveyed_cliff(), :sawmill)
+  expect route?.size == if last_grade == 3 { some(7) } else { none }
+}
+
+test "aiming at a spot spreads the climb evenly" {
+  line = planned_line([:lengths(1, 2)])
+  expect line.grades_to(Spot { column: 6, height: 120 }) == [3, 3, 2, 2]
+  expect line.grades_to(Spot { column: 4, height: 140 }) == [6, 6]
+  expect line.grades_to(Spot { column: 4, height: 150 }) fails :too_steep
+  expect line.grades_to(Spot { column: 2, height: 50 }) fails :not_ahead
+  expect line.grades_to(Spot { column: 4, height: 10 }) fails :not_climbable
+  expect line.grades_to(Spot { column: 4, height: 45 }) fails :not_climbable
+}
+
+test "only planned track can be dropped" {
+  var line = planned_line([:lengths(4, 2)])
+  line.finish_next()
+  line.unplan(1)
+  expect line.planned().size == 2
+  line.unplan(9)
+  expect line.pieces.size == 1
+}
+
+test "whatever has been laid, the line can still be taken to the plateau" (shapes: List<Shape>) {
+  face = surveyed_cliff()
+  var line = Line()
+  for shape in shapes {
+    match shape {
+      :length(grade) => line.plan_length(face, grade) catch _ {}
+      :spur(columns) => line.plan_spur(face, columns) catch _ {}
+    }
+  }
+
+  while line.tip().height < plateau_height {
+    line.plan_length(face, 1) catch :off_the_face { line.plan_spur(face, 1) }
+  }
+}
