@@ -1,7 +1,11 @@
 // Draws the cliff face, with three characters for each column and a line for each row.
 import ./cliff { Cliff, Ground, Spot, column_count, row_count, row_height }
+import ./track { Line, Piece }
 
-const legend = "      .  meadow   ::: scree   | | ravine   ### crag   [S] town"
+const legend: List<Text> = [
+  "      .  meadow   ::: scree   | | ravine   ### crag   ?4 unsurveyed slope",
+  "     =3> track climbing at 3%   -3> planned   ==] spur   [S] town",
+]
 
 table ground_cell(ground: Ground) -> Str {
   :meadow => " . "
@@ -20,10 +24,29 @@ fn terrain_cell(face: Cliff, row: Int, column: Int) -> Text {
   if is_middle { "?{slope}".pad_end(3) } else { "   " }
 }
 
-pub fn draw(face: Cliff) -> List<Text> {
+fn draw_piece(edit cells: List<List<Text>>, piece: Piece, rail: Str) {
+  Spot { column, height } = piece.end()
+  edit row = cells[height / row_height]
+  is_eastward = piece.heading is :east
+  match piece.shape {
+    :length(grade) => row[column] = if is_eastward { "{rail}{grade}>" } else { "<{grade}{rail}" }
+    :spur(columns) => {
+      for distance in 1..columns { row[column + distance * piece.heading.step] = rail.repeat(3) }
+      buffer_stop = if is_eastward { "{rail}{rail}]" } else { "[{rail}{rail}" }
+      row[column + columns * piece.heading.step] = buffer_stop
+    }
+  }
+}
+
+// Where two pieces pass through one cell, the higher one is shown.
+pub fn draw(face: Cliff, line: Line) -> List<Text> {
   var cells = List.filled_by(row_count + 1, row => {
     List.filled_by(column_count, column => terrain_cell(face, row, column))
   })
+
+  for i, piece in line.pieces {
+    draw_piece(edit cells, piece, rail: if i < line.finished_count { "=" } else { "-" })
+  }
 
   var margins: List<Text> = List.filled(row_count + 1, "")
   margins[row_count] = "Plateau"
@@ -43,5 +66,5 @@ pub fn draw(face: Cliff) -> List<Text> {
     lines.push(text.trim_end())
   }
 
-  lines + ["      {letters}", legend]
+  lines + ["      {letters}"] + legend
 }

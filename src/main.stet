@@ -1,6 +1,7 @@
 import cli
 import ./cliff { Cliff }
 import ./drawing
+import ./track
 
 // Build and run a railway from the coast up to the plateau.
 data Options {
@@ -11,6 +12,6 @@ Options is cli.Cli { cliff as "--cliff N" }
 
 fn main() -> u8 {
   options = cli.read<Options>("railway") catch e { return cli.report(e) }
-  for line in drawing.draw(Cliff(options.cliff)) { Console.print(line) }
+  for line in drawing.draw(Cliff(options.cliff), track.Line()) { Console.print(line) }
   0
 }
