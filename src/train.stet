@@ -1,0 +1,76 @@
+// Engines, and how many wagons the track lets them take.
+import ./track { Grade, Piece, places_per_column }
+
+// An engine fills `places` on a spur, and can move `pull` wagons on the level. Its upkeep is paid
+// each season.
+pub table Engine | title: Str | places: Size | pull: Size | price: Size | upkeep: Size {
+  tank           | "Tank"     | 1            | 28         | 200         | 30
+  mogul          | "Mogul"    | 2            | 48         | 400         | 50
+  mallet         | "Mallet"   | 4            | 72         | 800         | 90
+}
+
+const loading_hours = 4
+pub const hours_per_length = 1  // These two are for going up and coming back.
+pub const hours_per_spur = 2
+
+// Each 1% of grade makes a wagon drag by as much again as it does on the level.
+pub spec fn can_pass(engine: Engine, wagons: Int, piece: Piece) -> Bool {
+  match piece.shape {
+    :length(grade) => wagons * (1 + grade) <= engine.pull
+    :spur(columns) => engine.places + wagons <= columns * places_per_column
+  }
+}
+
+pub fn Engine.wagons_over(self, shape: track.Shape) -> Int {
+  match shape {
+    :length(grade) => @pull / (1 + grade)
+    :spur(columns) => columns * places_per_column - @places
+  }
+}
+
+// `stretch` is the position of the first piece that allows no more wagons. It's none for an empty
+// route, on which the engine only shunts along the quay.
+pub data Limit { wagons: Int, stretch: Int? }
+
+pub fn Engine.limit_on(self, route: [Piece]) -> Limit {
+  claim every piece in route { can_pass(self, result.wagons, piece) }
+
+  // No track is so bad that it strands an engine.
+  claim 1 <= result.wagons <= @pull
+
+  // The stretch that's blamed is on the route, and one more wagon wouldn't get past it.
+  claim (result.stretch is none) == route.is_empty()
+  claim if result.stretch is some(at) {
+    0 <= at < route.size and not can_pass(self, result.wagons + 1, route[at])
+  }
+
+  at = route.find_min_by(piece => @wagons_over(piece.shape))
+    else return Limit { wagons: @pull, stretch: none }
+  Limit { wagons: @wagons_over(route[at].shape), stretch: at }
+}
+
+pub fn round_trip_hours(route: [Piece]) -> Int {
+  claim result > 0
+
+  spurs = route.count(piece => piece.shape is :spur(_))
+  loading_hours + (route.size - spurs) * hours_per_length + spurs * hours_per_spur
+}
+
+// One trip from the harbour to the end of a route, and back.
+pub type Train {
+  pub readonly engine: Engine,
+  pub readonly route: List<Piece>,
+  pub readonly wagons: Size,
+}
+  // It fits every spur that it reverses on, and its engine can pull it up every grade.
+  claim every piece in @route { can_pass(@engine, @wagons, piece) }
+
+// Takes as many of the waiting wagons as the route allows.
+pub fn Train.new(engine: Engine, route: [Piece], waiting: Size) -> Train {
+  claim result.engine == engine and result.route == route
+  claim result.wagons == min(waiting, engine.limit_on(route).wagons)
+
+  Train { engine, route, wagons: min(waiting, engine.limit_on(route).wagons) }
+}
+
+pub fn Train.hours(self) -> Int { round_trip_hours(@route) }
