@@ -6,9 +6,9 @@ SPEC.md is a short brief, so these were decided here.
 - **Does the game end at the plateau?** No. The line is operated until the concession ends, and is
   judged on the cash that it has by then. Otherwise a cheap zigzag near the top would cost nothing.
 - **Can a short spur or a steep grade be rebuilt?** No, since it limits trains "for the rest of the
-  game". A plan can be changed freely until it's built.
-- **Do supplies that are left over move up with the railhead?** Yes. A train unloads at the end of
-  the finished track, and the crew carries what it hasn't used along the track that it lays next.
+  game". A plan can be changed freely until work on it begins.
+- **Can supplies be stockpiled?** No. A train brings only what the piece at the railhead still
+  needs. A pile that moved up with the crew would reach the far end without being hauled there.
 
 ## Rules that must always hold
 1. No train is longer, with its engine, than the shortest spur that it reverses on.

@@ -21,10 +21,10 @@ pub const harbour = Spot { column: 1, height: 0 }
 
 // The price in pounds and the wagons of supplies are for one column of track.
 pub table Ground | price: Size | supplies: Size | work: Str {
-  meadow         | 20          | 4              | "track"
-  scree          | 40          | 6              | "embankment"
-  ravine         | 100         | 12             | "trestle"
-  crag           | 160         | 9              | "cutting"
+  meadow         | 20          | 10             | "track"
+  scree          | 40          | 16             | "embankment"
+  ravine         | 100         | 30             | "trestle"
+  crag           | 160         | 24             | "cutting"
 }
 
 // Each season a town offers `demand` wagons of freight, and pays `rate` pounds for each.

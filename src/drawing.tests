@@ -1,4 +1,4 @@
-import ./fixtures { planned_line }
+import ./fixtures { finish_pieces, planned_line }
 
 test "the map shows surveyed ground and towns, and numbers the other slopes" {
   lines = draw(Cliff(1), Line())
@@ -12,7 +12,7 @@ test "the map shows surveyed ground and towns, and numbers the other slopes" {
 
 test "the map shows each piece's grade and heading, and whether it's finished" {
   var line = planned_line([:lengths(3, 1), :spur(2), :lengths(2, 3), :spur(1)])
-  for _ in 0..2 { line.finish_next() }
+  finish_pieces(edit line, 2)
   lines = draw(Cliff(1), line)
   expect lines.has("  50  . [--<3-<3- .  .  .")
   expect lines.any(text => text.starts_with("   0  . [H]=1>=1>-1>-----]"))

@@ -1,6 +1,7 @@
 // Helpers that several modules' tests share.
 import ./cliff { Cliff }
 import ./track { Grade, Line, SpurColumns }
+import ./train { Train }
 
 pub fn surveyed_cliff(number: Int = 1) -> Cliff {
   var face = Cliff(number)
@@ -21,4 +22,12 @@ pub fn planned_line(legs: [Leg]) -> Line {
   }
 
   line
+}
+
+pub fn send_supply_train(edit line: Line) {
+  line.unload(Train(:tank, line.finished(), waiting: line.supplies_wanted()))
+}
+
+pub fn finish_pieces(edit line: Line, count: Int) {
+  while line.finished_count < count { send_supply_train(edit line) }
 }

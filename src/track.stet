@@ -1,6 +1,7 @@
 // The line: one chain of pieces from the harbour, of which the first part is finished and the rest
 // is only planned.
 import ./cliff { Cliff, Ground, Slope, Spot, Town, column_count, harbour, plateau_height }
+import ./train { Train }
 
 pub const feet_per_percent = 10  // How far one length climbs for each 1% of grade.
 pub const max_grade = 6
@@ -58,8 +59,21 @@ pub fn Piece.supplies(self) -> Int { @grounds.sum(ground => ground.supplies) }
 
 pub fn end_of(pieces: [Piece]) -> Spot { pieces.last()?.end() else harbour }
 
-pub type Line { pub readonly pieces: List<Piece> = [], pub readonly finished_count: Size = 0 }
+// `site` is how many pieces the train ran over, and so the position of the piece where it unloaded.
+data Delivery { site: Int, wagons: Int }
+
+spec fn hauled_to(site: Int, deliveries: [Delivery]) -> Int {
+  deliveries.sum(delivery => if delivery.site == site { delivery.wagons } else { 0 })
+}
+
+pub type Line {
+  pub readonly pieces: List<Piece> = [],
+  pub readonly finished_count: Size = 0,
+  pub readonly supplies_on_site: Size = 0,  // These wait at the railhead, for the next piece.
+  deliveries: ProofOnly<List<Delivery>> = proof_only([]),
+}
   claim @finished_count <= @pieces.size
+  claim if @supplies_on_site > 0 { @finished_count < @pieces.size }
 
   // The line starts at the harbour, and each piece starts exactly where the one before it ends.
   claim if @pieces.size > 0 { @pieces[0].start == harbour }
@@ -67,6 +81,14 @@ pub type Line { pub readonly pieces: List<Piece> = [], pub readonly finished_cou
 
   // It never rises above the plateau.
   claim every piece in @pieces { piece.end().height <= plateau_height }
+
+  // All the supplies in a finished piece were hauled to that very piece, and none have been hauled
+  // beyond the railhead.
+  claim every i in 0..@finished_count { hauled_to(i, @deliveries) == @pieces[i].supplies() }
+  claim hauled_to(@finished_count, @deliveries) == @supplies_on_site
+  claim every site: Int {
+    if site > @finished_count { hauled_to(site, @deliveries) == 0 }
+  }
 
   // Finished track is never changed or taken up.
   claim every method {
@@ -142,15 +164,34 @@ pub fn Line.grades_to(self, target: Spot) -> List<Grade> {
   List.filled_by(lengths, i => Grade(percent / lengths + if i < percent % lengths { 1 } else { 0 }))
 }
 
-// Drops up to `count` pieces from the end of the plan.
+// Drops up to `count` pieces from the end of the plan, but not one that the crew has begun.
 pub fn Line.unplan(edit self, count: Size) {
-  @pieces.truncate(max(@pieces.size - count, @finished_count))
+  begun_count = @finished_count + if @supplies_on_site > 0 { 1 } else { 0 }
+  @pieces.truncate(max(@pieces.size - count, begun_count))
 }
 
-pub fn Line.finish_next(edit self) {
+// How many more wagons the piece at the railhead needs.
+pub fn Line.supplies_wanted(self) -> Int {
   require @finished_count < @pieces.size
 
-  @finished_count += 1
+  @pieces[@finished_count].supplies() - @supplies_on_site
+}
+
+// Unloads a train at the railhead. The crew lays the next piece once all of its supplies are there.
+pub fn Line.unload(edit self, supply_train: Train) {
+  require @finished_count < @pieces.size
+  require supply_train.wagons <= @supplies_wanted()
+  proved require supply_train.route == @finished()
+
+  @deliveries = proof_only(
+    @deliveries + [Delivery { site: supply_train.route.size, wagons: supply_train.wagons }]
+  )
+
+  @supplies_on_site += supply_train.wagons
+  if @supplies_on_site == @pieces[@finished_count].supplies() {
+    @supplies_on_site = 0
+    @finished_count += 1
+  }
 }
 
 // Returns the part of `pieces` that leads from the harbour to the town, if they join it. They can

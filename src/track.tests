@@ -1,4 +1,4 @@
-import ./fixtures { planned_line, surveyed_cliff }
+import ./fixtures { finish_pieces, planned_line, send_supply_train, surveyed_cliff }
 
 test "a switchback turns the line back above itself" {
   line = planned_line([:lengths(5, 3), :spur(2), :lengths(2, 4)])
@@ -55,11 +55,22 @@ test "aiming at a spot spreads the climb evenly" {
 
 test "only planned track can be dropped" {
   var line = planned_line([:lengths(4, 2)])
-  line.finish_next()
+  finish_pieces(edit line, 1)
   line.unplan(1)
   expect line.planned().size == 2
   line.unplan(9)
   expect line.pieces.size == 1
+}
+
+test "a piece waits for all of its supplies, and can't be dropped once some have come" {
+  var line = planned_line([:lengths(3, 3)])
+  finish_pieces(edit line, 1)
+  send_supply_train(edit line)
+  expect (line.finished_count, line.supplies_on_site, line.supplies_wanted()) == (1, 7, 3)
+  line.unplan(9)
+  expect line.pieces.size == 2
+  send_supply_train(edit line)
+  expect (line.finished_count, line.supplies_on_site) == (2, 0)
 }
 
 test "whatever has been laid, the line can still be taken to the plateau" (shapes: List<Shape>) {
