@@ -1,0 +1,128 @@
+// A season's trains: supplies and freight draw on the same engine hours.
+import ./cliff { Cliff, Town }
+import ./track { Line, Piece }
+import ./train { Engine, Train }
+
+pub type Percent = Int where 0 <= it <= 100
+
+// Supplies have first call on `supply_share` of this engine's hours.
+pub data Assignment { engine: Engine, supply_share: Percent = 50 }
+
+pub type Cargo = supplies | freight(Town)
+
+pub data Trip { cargo: Cargo, train: Train }
+
+// All that one engine does in a season.
+pub type Shift {
+  pub readonly assignment: Assignment,
+  pub readonly hours: Size,
+  pub readonly hours_used: Size = 0,
+  pub readonly trips: List<Trip> = [],
+}
+  // No hour is worked twice.
+  claim @hours_used == @trips.sum(trip => trip.train.hours())
+  claim @hours_used <= @hours
+
+pub fn Shift.new(assignment: Assignment, hours: Size) -> Shift { Shift { assignment, hours } }
+
+fn Shift.has_time_for(self, route: [Piece], share: Percent = 100) -> Bool {
+  @hours_used + train.round_trip_hours(route) <= @hours * share / 100
+}
+
+fn Shift.run(edit self, take trip: Trip) {
+  proved require @hours_used + trip.train.hours() <= @hours
+
+  @hours_used += trip.train.hours()
+  @trips.push(trip)
+}
+
+pub type SupplyHours = reserved | remaining
+
+// A piece is paid for when its first supplies are sent.
+pub fn payment_due(line: Line) -> Int {
+  if line.supplies_on_site == 0 and line.planned().first() is some(piece) {
+    piece.price()
+  } else {
+    0
+  }
+}
+
+// Sends trains to the railhead until the plan, the budget or the hours run out. Returns what it
+// spent.
+pub fn haul_supplies(
+  edit shifts: List<Shift>,
+  edit line: Line,
+  budget: Int,
+  hours: SupplyHours,
+) -> Int {
+  claim 0 <= result <= max(budget, 0)
+
+  var spent = 0
+  for edit shift in shifts {
+    share = match hours {
+      :reserved => shift.assignment.supply_share
+      :remaining => 100
+    }
+
+    while not line.planned().is_empty() and shift.has_time_for(line.finished(), share) {
+      due = payment_due(line)
+      if due > 0 and spent + due > budget { return spent }
+      spent += due
+
+      supply_train = Train(shift.assignment.engine, line.finished(), line.supplies_wanted())
+      line.unload(supply_train)
+      shift.run(Trip { cargo: :supplies, train: supply_train })
+    }
+  }
+
+  spent
+}
+
+// The freight that's still waiting in a town.
+data Yard { town: Town, route: List<Piece>, waiting: Size }
+
+data Offer { shift: Int, yard: Int, train: Train }
+
+spec fn is_workable(offer: Offer, shifts: [Shift]) -> Bool {
+  shifts.get(offer.shift) is some(shift) and shift.has_time_for(offer.train.route)
+}
+
+// Returns the trip that earns most for each hour, of those that some engine has time for.
+fn best_offer(shifts: [Shift], yards: [Yard]) -> Offer? {
+  claim if result is some(offer) { is_workable(offer, shifts) }
+
+  var offers = List<Offer>()
+  for s, shift in shifts {
+    invariant every offer in offers { is_workable(offer, shifts) }
+
+    for y, yard in yards {
+      invariant every offer in offers { is_workable(offer, shifts) }
+
+      if yard.waiting > 0 and shift.has_time_for(yard.route) {
+        freight_train = Train(shift.assignment.engine, yard.route, yard.waiting)
+        offers.push(Offer { shift: s, yard: y, train: freight_train })
+      }
+    }
+  }
+
+  offers.max_by(offer => {
+    F64(offer.train.wagons * yards[offer.yard].town.rate) / F64(offer.train.hours())
+  })
+}
+
+// Carries freight from the towns that `open_track` joins. Returns what it earned.
+pub fn haul_freight(edit shifts: List<Shift>, open_track: [Piece], face: Cliff) -> Int {
+  var yards = Town.all.filter_map(town => {
+    Yard { town, route: try track.route_to(open_track, face, town), waiting: town.demand }
+  })
+
+  var earned = 0
+  while best_offer(shifts, yards) is some(offer) {
+    edit yard = yards[offer.yard]
+    yard.waiting -= offer.train.wagons
+    earned += offer.train.wagons * yard.town.rate
+    shifts[offer.shift].run(Trip { cargo: :freight(yard.town), train: offer.train })
+  }
+
+  earned
+}

@@ -1,0 +1,51 @@
+import ./cliff { Ground }
+import ./fixtures { planned_line, surveyed_cliff }
+
+fn one_tank(hours: Size, supply_share: Percent = 50) -> List<Shift> {
+  [Shift(Assignment { engine: :tank, supply_share }, hours)]
+}
+
+fn loads(shift: Shift) -> List<Int> { shift.trips.map(trip => trip.train.wagons) }
+
+test "each supply train runs further than the last piece's, until the hours are gone" {
+  var line = planned_line([:lengths(2, 3)]), shifts = one_tank(hours: 13)
+  expect haul_supplies(edit shifts, edit line, budget: 999, :remaining) == 2 * Ground.meadow.price
+  expect loads(shifts[0]) == [10, 7]
+  expect (shifts[0].hours_used, line.finished_count, line.supplies_on_site) == (9, 1, 7)
+}
+
+test "supplies keep to their share of the hours" {
+  var line = planned_line([:lengths(2, 3)]), shifts = one_tank(hours: 80, supply_share: 10)
+  _ = haul_supplies(edit shifts, edit line, budget: 999, :reserved)
+  expect loads(shifts[0]) == [10]
+}
+
+test "no piece is begun that can't be paid for, but one that's paid for is finished" {
+  var line = planned_line([:lengths(3, 3)]), shifts = one_tank(hours: 13)
+  expect haul_supplies(edit shifts, edit line, Ground.meadow.price - 1, :remaining) == 0
+  expect loads(shifts[0]).is_empty()
+
+  _ = haul_supplies(edit shifts, edit line, 2 * Ground.meadow.price, :remaining)
+  shifts = one_tank(hours: 100)
+  expect haul_supplies(edit shifts, edit line, budget: -50, :remaining) == 0
+  expect loads(shifts[0]) == [3]
+}
+
+test "freight comes only from a town that's joined, and no more than it offers" {
+  last_grade = each(2, 3)
+  open_track = planned_line([:lengths(6, 2), :lengths(1, last_grade), :lengths(1, 6)]).pieces
+  var shifts = one_tank(hours: 200)
+  earned = haul_freight(edit shifts, open_track, surveyed_cliff())
+  if last_grade == 3 {
+    expect loads(shifts[0]) == [7, 7, 2] and earned == 16 * Town.sawmill.rate
+  } else {
+    expect loads(shifts[0]).is_empty() and earned == 0
+  }
+}
+
+test "freight goes to the engine that earns most by it" {
+  var shifts = one_tank(hours: 200) + [Shift(Assignment { engine: :mogul }, hours: 11)]
+  open_track = planned_line([:lengths(6, 2), :lengths(1, 3)]).pieces
+  _ = haul_freight(edit shifts, open_track, surveyed_cliff())
+  expect loads(shifts[0]) == [4] and loads(shifts[1]) == [12]
+}
