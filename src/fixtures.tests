@@ -1,5 +1,6 @@
 // Helpers that several modules' tests share.
 import ./cliff { Cliff }
+import ./company { Company }
 import ./track { Grade, Line, SpurColumns }
 import ./train { Train }
 
@@ -30,4 +31,12 @@ pub fn send_supply_train(edit line: Line) {
 
 pub fn finish_pieces(edit line: Line, count: Int) {
   while line.finished_count < count { send_supply_train(edit line) }
+}
+
+// A new company on cliff 1, with a line planned as far as the sawmill.
+pub fn sawmill_company() -> Company {
+  var firm = Company(1)
+  firm.survey(2)
+  for grade in [3, 2, 2, 2, 2, 2, 2] { firm.line.plan_length(firm.face, grade) }
+  firm
 }

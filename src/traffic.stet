@@ -112,6 +112,8 @@ fn best_offer(shifts: [Shift], yards: [Yard]) -> Offer? {
 
 // Carries freight from the towns that `open_track` joins. Returns what it earned.
 pub fn haul_freight(edit shifts: List<Shift>, open_track: [Piece], face: Cliff) -> Int {
+  claim result >= 0
+
   var yards = Town.all.filter_map(town => {
     Yard { town, route: try track.route_to(open_track, face, town), waiting: town.demand }
   })

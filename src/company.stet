@@ -1,0 +1,128 @@
+// The company: its money, its engines, and the passing of the seasons.
+import ./cliff { Cliff, Slope }
+import ./track { Line }
+import ./traffic { Assignment, Percent, Shift }
+import ./train { Engine }
+
+pub const capital = 2400
+pub const overheads = 120  // Wages and interest, each season.
+pub const survey_price = 40
+pub const shed_size = 3
+pub const concession_seasons = 20
+
+// Each engine can work for `hours` in the season.
+pub table Season | title: Str | hours: Size {
+  spring         | "Spring"   | 200
+  summer         | "Summer"   | 240
+  autumn         | "Autumn"   | 200
+  winter         | "Winter"   | 120
+}
+
+pub fn season_after(seasons_played: Size) -> Season { Season.all[seasons_played % Season.all.size] }
+
+pub type Refusal = too_dear(price: Int) | already_surveyed | shed_full | no_such_engine
+
+pub type Ending = bankrupt | unfinished | completed
+
+// Totals since the game began. `engines` is net of those that were sold.
+pub data Books {
+  freight: Int = 0,
+  surveys: Int = 0,
+  track: Int = 0,
+  engines: Int = 0,
+  bills: Int = 0,
+}
+
+// What happened in one season.
+pub data Outcome {
+  seasons_before: Size,
+  finished_before: Size,
+  shifts: List<Shift>,
+  earned: Int,
+  spent: Int,
+  bills: Int,
+}
+
+pub type Company {
+  pub readonly face: Cliff,
+  pub line: Line = Line(),
+  pub readonly shed: List<Assignment> = [Assignment { engine: :tank }],
+  pub readonly cash: Int = capital,
+  pub readonly books: Books = Books {},
+  pub readonly seasons_played: Size = 0,
+}
+  // Every pound is in the books.
+  claim @cash + @books.surveys + @books.track + @books.engines + @books.bills
+    == capital + @books.freight
+
+pub fn Company.new(cliff_number: Int) -> Company { Company { face: Cliff(cliff_number) } }
+
+pub fn Company.bills(self) -> Int {
+  overheads + @shed.sum(assignment => assignment.engine.upkeep)
+}
+
+pub fn resale_price(engine: Engine) -> Int { engine.price / 2 }
+
+pub fn Company.ending(self) -> Ending? {
+  if @cash < 0 { return :bankrupt }
+  if @seasons_played < concession_seasons { return none }
+  if track.route_to(@line.finished(), @face, :plateau) is none { :unfinished } else { :completed }
+}
+
+pub fn Company.survey(edit self, slope: Slope) {
+  if @face.is_surveyed(slope) { fail Refusal.already_surveyed }
+  if survey_price > @cash { fail Refusal.too_dear(survey_price) }
+  @cash -= survey_price
+  @books.surveys += survey_price
+  @face.survey(slope)
+}
+
+pub fn Company.buy(edit self, engine: Engine) {
+  if @shed.size == shed_size { fail Refusal.shed_full }
+  if engine.price > @cash { fail Refusal.too_dear(engine.price) }
+  @cash -= engine.price
+  @books.engines += engine.price
+  @shed.push(Assignment { engine })
+}
+
+// Engines are numbered from 1.
+fn Company.shed_index(self, number: Int) -> Size {
+  if not (1 <= number <= @shed.size) { fail Refusal.no_such_engine }
+  number - 1
+}
+
+pub fn Company.sell(edit self, number: Int) -> Engine {
+  engine = @shed.remove(@shed_index(number)).engine
+  @cash += resale_price(engine)
+  @books.engines -= resale_price(engine)
+  engine
+}
+
+pub fn Company.set_supply_share(edit self, number: Int, share: Percent) {
+  @shed[@shed_index(number)].supply_share = share
+}
+
+pub fn Company.play_season(edit self) -> Outcome {
+  require @ending() is none
+  claim @cash == old @cash + result.earned - result.spent - result.bills
+
+  // The crew never spends money that the season's bills need.
+  claim if @cash < 0 { result.spent == 0 }
+
+  seasons_before = @seasons_played
+  finished_before = @line.finished_count
+  bills = @bills()
+  budget = @cash - bills
+  var shifts = @shed.map(assignment => Shift(assignment, season_after(seasons_before).hours))
+
+  var spent = traffic.haul_supplies(edit shifts, edit @line, budget, :reserved)
+  earned = traffic.haul_freight(edit shifts, @line.pieces[..finished_before], @face)
+  spent += traffic.haul_supplies(edit shifts, edit @line, budget + earned - spent, :remaining)
+
+  @cash += earned - spent - bills
+  @books.freight += earned
+  @books.track += spent
+  @books.bills += bills
+  @seasons_played += 1
+  Outcome { seasons_before, finished_before, shifts, earned, spent, bills }
+}
