@@ -150,3 +150,88 @@ pub fn books(firm: Company) -> List<Text> {
     "LR",
   )
 }
+
+// The longest train that each kind of engine could take to each town on `pieces`, and to their end.
+pub fn limits(face: cliff.Cliff, pieces: [Piece]) -> List<Text> {
+  var routes =
+    Town.all.filter_map(town => ("{town.title}", (try track.route_to(pieces, face, town)).size))
+  if routes.last()?.1 != pieces.size { routes.push((track.end_of(pieces).label(), pieces.size)) }
+
+  var rows: List<List<Text>> = [["Trains to", "Hours", "Engine", "Wagons", "Limited by the"]]
+  for (place, size) in routes {
+    route = pieces[..size]
+    for i, engine in Engine.all {
+      heading: List<Text> = if i == 0 {
+        [place, "{train.round_trip_hours(route)}"]
+      } else {
+        ["", ""]
+      }
+
+      rows.push(heading + [engine.title] + limit_cells(engine, route))
+    }
+  }
+
+  tabulate(rows, "LRLRL")
+}
+
+fn works(pieces: [Piece]) -> Text {
+  grounds = pieces.flat_map(piece => piece.grounds)
+  Ground.all
+    .filter(kind => kind is not :meadow and grounds.has(kind))
+    .map(kind => grounds.count(ground => ground == kind).with_noun(kind.work, "{kind.work}s"))
+    .join(", ")
+}
+
+pub fn stretches(pieces: [Piece]) -> List<Text> {
+  var rows = List<List<Text>>()
+  for stretch in pieces.chunks_by(piece => piece.shape) {
+    price = stretch.sum(piece => piece.price())
+    supplies = stretch.sum(piece => piece.supplies())
+    rows.push([first_stretch(stretch), pounds(price), "{supplies} wagons", works(stretch)])
+  }
+
+  tabulate(rows, "LRRL")
+}
+
+pub fn plan_summary(line: Line) -> Text {
+  planned = line.planned()
+  end = "ends at {line.tip().label()}, heading {line.heading().name}"
+  if planned.is_empty() { return "Nothing is planned. The line {end}." }
+
+  price = traffic.payment_due(line) + planned[1..].sum(piece => piece.price())
+  supplies = planned.sum(piece => piece.supplies()) - line.supplies_on_site
+  "The plan {end}. It needs {pounds(price)} and {supplies.with_noun("wagon", "wagons")} of supplies."
+}
+
+pub fn catalog() -> List<Text> {
+  var heading: List<Text> = ["Engine", "Price", "Upkeep", "Length"]
+  for grade in 1..=track.max_grade { heading.push("{grade}%") }
+
+  var rows: List<List<Text>> = [heading]
+  for engine in Engine.all {
+    var row: List<Text> = [
+      engine.title,
+      pounds(engine.price),
+      pounds(engine.upkeep),
+      "{engine.places}",
+    ]
+    for grade in 1..=track.max_grade { row.push("{engine.wagons_over(:length(grade))}") }
+    rows.push(row)
+  }
+
+  tabulate(rows, "L" + "R".repeat(rows[0].size - 1)) + [
+    "Under each grade is how many wagons the engine can pull up it. A spur needs a place for each",
+    "wagon, as well as the engine's length.",
+  ]
+}
+
+pub fn shed(firm: Company) -> List<Text> {
+  if firm.shed.is_empty() { return ["Your shed is empty."] }
+  var rows: List<List<Text>> = [["Your shed", "Supplies first for", "Sells for"]]
+  for i, traffic.Assignment { engine, supply_share } in firm.shed {
+    resale = pounds(company.resale_price(engine))
+    rows.push(["{i + 1} {engine.title}", "{supply_share}% of its hours", resale])
+  }
+
+  tabulate(rows, "LRR")
+}

@@ -1,4 +1,4 @@
-import ./fixtures { planned_line, sawmill_company }
+import ./fixtures { planned_line, sawmill_company, send_supply_train, surveyed_cliff }
 
 expect pounds(-1200) == "-£1,200"
 
@@ -32,3 +32,37 @@ test "freight that no engine could carry is reported" {
   outcome = firm.play_season()
   expect town_news(firm, outcome) == ["Turned away at the Sawmill: 16 wagons, worth £144."]
 }
+
+test "limits are given for each town on the line, and for its end" {
+  line = planned_line([:lengths(6, 2), :lengths(1, 3), :spur(1), :lengths(1, 1)])
+  expect limits(surveyed_cliff(), line.pieces).join("\n") == """
+      Trains to  Hours  Engine  Wagons  Limited by the
+      Sawmill       11  Tank         7  3% grade from H 120 ft to I 150 ft
+                        Mogul       12  3% grade from H 120 ft to I 150 ft
+                        Mallet      18  3% grade from H 120 ft to I 150 ft
+      H 160 ft      14  Tank         4  5-place spur at I 150 ft
+                        Mogul        3  5-place spur at I 150 ft
+                        Mallet       1  5-place spur at I 150 ft
+    """
+}
+
+test "a stretch lists its earthworks" {
+  spur = Piece {
+    start: cliff.harbour,
+    heading: :east,
+    shape: :spur(4),
+    grounds: [:crag, :meadow, :crag, :ravine],
+  }
+
+  expect works([spur]) == "1 trestle, 2 cuttings"
+}
+
+test "the plan's needs leave out what has been paid for and hauled" {
+  var line = planned_line([:lengths(3, 3)])
+  for _ in 0..2 { send_supply_train(edit line) }
+  expect plan_summary(line)
+    == "The plan ends at E 90 ft, heading east. It needs £20 and 13 wagons of supplies."
+}
+
+expect catalog()[1].words().list() == ["Tank", "£200", "£30", "1", "14", "9", "7", "5", "4", "4"]
+expect shed(Company(1))[1] == "  1 Tank       50% of its hours       £100"
