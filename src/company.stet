@@ -63,10 +63,14 @@ pub fn Company.bills(self) -> Int {
 
 pub fn resale_price(engine: Engine) -> Int { engine.price / 2 }
 
+pub fn Company.has_reached_plateau(self) -> Bool {
+  track.route_to(@line.finished(), @face, :plateau) is not none
+}
+
 pub fn Company.ending(self) -> Ending? {
   if @cash < 0 { return :bankrupt }
   if @seasons_played < concession_seasons { return none }
-  if track.route_to(@line.finished(), @face, :plateau) is none { :unfinished } else { :completed }
+  if @has_reached_plateau() { :completed } else { :unfinished }
 }
 
 pub fn Company.survey(edit self, slope: Slope) {

@@ -1,7 +1,7 @@
 import cli
-import ./cliff { Cliff }
-import ./drawing
-import ./track
+import io
+import ./company { Company }
+import ./game
 
 // Build and run a railway from the coast up to the plateau.
 data Options {
@@ -10,8 +10,20 @@ data Options {
 
 Options is cli.Cli { cliff as "--cliff N" }
 
+fn print_paragraph(lines: [Text]) {
+  for line in lines { Console.print(line) }
+  if not lines.is_empty() { Console.print("") }
+}
+
 fn main() -> u8 {
   options = cli.read<Options>("railway") catch e { return cli.report(e) }
-  for line in drawing.draw(Cliff(options.cliff), track.Line()) { Console.print(line) }
+  var firm = Company(options.cliff), input = io.stdin()
+  print_paragraph(game.opening(firm))
+  while input.read_line() is some(typed) {
+    reply = game.respond(edit firm, typed.utf8_lossy())
+    print_paragraph(reply.lines)
+    if reply.is_last { break }
+  }
+
   0
 }

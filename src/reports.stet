@@ -11,7 +11,7 @@ pub fn pounds(amount: Int) -> Text {
 }
 
 // `layout` has an L or an R for each column, to say which side it's aligned on.
-fn tabulate(rows: [List<Text>], layout: Str) -> List<Text> {
+pub fn tabulate(rows: [List<Text>], layout: Str) -> List<Text> {
   alignments = layout.bytes.map(side => if side == 'R' { unicode.Align.right } else { :left })
   unicode.format_table(rows, alignments).lines().map(row => "  {row}")
 }

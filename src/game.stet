@@ -1,0 +1,195 @@
+// Carries out the player's commands, and words the replies.
+import ./cliff { Cliff, Spot }
+import ./commands { Command, Count, Extension, Mistake, Verb }
+import ./company { Company }
+import ./drawing
+import ./manual
+import ./reports { pounds }
+import ./track { Line }
+import ./train { Engine }
+
+pub data Reply { lines: List<Text>, is_last: Bool = false }
+
+fn explain_track(refusal: track.Refusal) -> Text {
+  match refusal {
+    :already_at_plateau => "The line would run on past the plateau."
+    :off_the_face =>
+      "That runs off the cliff face. Lengths go in columns B to T, and spurs in A to U."
+    :above_plateau(excess) =>
+      "That would overshoot the plateau by {excess} ft. Heights have to match."
+    :unsurveyed(slope) => "That crosses slope {slope}. Type `survey {slope}` first."
+    :level_after_spur => "The line has to climb as it leaves a spur."
+    :spur_without_length => "A spur has to follow a length of track."
+    :not_ahead => "That isn't ahead of the line. It takes a spur to turn back."
+    :not_climbable =>
+      "The line never goes down, and it climbs in steps of {track.feet_per_percent} ft."
+    :too_steep => "That would be steeper than {track.max_grade}%. Gain height with a switchback."
+  }
+}
+
+fn explain_company(refusal: company.Refusal) -> Text {
+  match refusal {
+    :too_dear(price) => "That costs {pounds(price)}, which is more than you have."
+    :already_surveyed => "That slope has been surveyed already."
+    :shed_full => "The shed holds only {company.shed_size} engines. Sell one first."
+    :no_such_engine => "You have no engine with that number. Type `engines` to see them."
+  }
+}
+
+fn explain_mistake(mistake: Mistake) -> Text {
+  match mistake {
+    :unknown => "That isn't a command. Type `help` to see them."
+    :misused(verb) => "Type `{verb.usage}` to {verb.purpose}."
+  }
+}
+
+fn aim(edit line: Line, face: Cliff, target: Spot) {
+  for grade in line.grades_to(target) { line.plan_length(face, grade) }
+}
+
+// This works on a copy, so that a command that's refused partway plans nothing.
+fn extended(take line: Line, face: Cliff, extension: Extension) -> Line {
+  match extension {
+    :lay(count, grade) => for _ in 0..count { line.plan_length(face, grade) }
+    :to_spot(spot) => aim(edit line, face, spot)
+    :to_town(town) => {
+      // The plateau has no platform, so the player has to choose its column.
+      platform =
+        face.platforms.first_where(each => each.town == town) else fail Mistake.misused(:to)
+      aim(edit line, face, platform.spot)
+    }
+    :spur(columns) => line.plan_spur(face, columns)
+  }
+
+  line
+}
+
+fn extend(edit firm: Company, extension: Extension) -> List<Text> {
+  size_before = firm.line.pieces.size
+  firm.line = extended(copy firm.line, firm.face, extension)
+  longest = Engine.all.map(engine => "{engine.title} {engine.limit_on(firm.line.pieces).wagons}")
+  reports.stretches(firm.line.pieces[size_before..])
+    + [reports.plan_summary(firm.line), "Wagons in a train to there: {longest.join(", ")}."]
+    + missed_towns(firm)
+}
+
+// Warns of each town that the plan misses, for as long as the railhead is still no higher than it.
+fn missed_towns(firm: Company) -> List<Text> {
+  line = firm.line
+  firm.face.platforms
+    .filter(
+      platform => track.end_of(line.finished()).height <= platform.spot.height < line.tip().height
+    )
+    .filter(platform => track.route_to(line.pieces, firm.face, platform.town) is none)
+    .map(
+      platform => "Warning: the plan climbs past the {platform.town.title}, at {platform.spot.label()}, without joining it."
+    )
+}
+
+fn forecast(take firm: Company) -> List<Text> {
+  outcome = firm.play_season()
+  ["If you played this season now:"] + reports.season(firm, outcome)
+}
+
+fn is_about_to_fail(take firm: Company) -> Bool {
+  _ = firm.play_season()
+  firm.ending() == :bankrupt
+}
+
+// Stops early if the player has something to decide.
+fn play_seasons(edit firm: Company, count: Count) -> List<Text> {
+  var lines = List<Text>()
+  for _ in 0..count {
+    outcome = firm.play_season()
+    lines += reports.season(firm, outcome) + [""]
+    if firm.ending() is some(ending) {
+      return lines + reports.books(firm) + manual.verdict(firm, ending)
+    }
+
+    if is_about_to_fail(copy firm) {
+      lines.push("Warning: as things stand, the money will run out this season.")
+      break
+    }
+
+    if firm.line.planned().is_empty() and not firm.has_reached_plateau() { break }
+  }
+
+  lines + reports.status(firm)
+}
+
+fn obey(edit firm: Company, command: Command) -> List<Text> {
+  match command {
+    :map => drawing.draw(firm.face, firm.line)
+    :survey(slope) => {
+      firm.survey(slope)
+      drawing.draw(firm.face, firm.line)
+        + ["Slope {slope} is surveyed. You have {pounds(firm.cash)}."]
+    }
+    :extend(extension) => extend(edit firm, extension)
+    :undo(count) => undo(edit firm.line, count)
+    :undo_all => undo(edit firm.line, firm.line.planned().size)
+    :plan => reports.stretches(firm.line.planned())
+      + [reports.plan_summary(firm.line)]
+      + reports.limits(firm.face, firm.line.pieces)
+      + missed_towns(firm)
+    :engines => reports.catalog() + reports.shed(firm)
+    :buy(engine) => {
+      firm.buy(engine)
+      reports.shed(firm) + ["You bought a {engine.title}, and have {pounds(firm.cash)}."]
+    }
+    :sell(number) => {
+      engine = firm.sell(number)
+      reports.shed(firm) + ["You sold a {engine.title}, and have {pounds(firm.cash)}."]
+    }
+    :supply(share, some(number)) => {
+      firm.set_supply_share(number, share)
+      reports.shed(firm)
+    }
+    :supply(share, none) => {
+      for number in 1..=firm.shed.size { firm.set_supply_share(number, share) }
+      reports.shed(firm)
+    }
+    :forecast => forecast(firm)
+    :next(count) => play_seasons(edit firm, count)
+    :report => reports.status(firm)
+      + reports.books(firm)
+      + [""]
+      + reports.limits(firm.face, firm.line.finished())
+    :rules => manual.rules()
+    :help => manual.help()
+    :quit => ["You hand in your notice."]
+  }
+}
+
+fn undo(edit line: Line, count: Size) -> List<Text> {
+  planned_before = line.planned().size
+  line.unplan(count)
+  var lines: List<Text> = [reports.plan_summary(line)]
+  if count >= planned_before and not line.planned().is_empty() {
+    lines.push("The crew has begun that piece, so it stays.")
+  }
+
+  lines
+}
+
+pub fn opening(firm: Company) -> List<Text> {
+  manual.welcome() + [""] + drawing.draw(firm.face, firm.line) + [""] + reports.status(firm)
+}
+
+pub fn respond(edit firm: Company, typed: Str) -> Reply {
+  require firm.ending() is none
+
+  {
+    command = commands.parse(typed) else return Reply { lines: [] }
+    lines = obey(edit firm, command)
+    Reply { lines, is_last: command is :quit or firm.ending() is not none }
+  } catch e {
+    reason = match e {
+      Mistake(mistake) => explain_mistake(mistake)
+      track.Refusal(refusal) => explain_track(refusal)
+      company.Refusal(refusal) => explain_company(refusal)
+    }
+
+    Reply { lines: [reason] }
+  }
+}
