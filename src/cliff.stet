@@ -32,7 +32,7 @@ pub table Town | title: Str | demand: Size | rate: Size {
   sawmill      | "Sawmill"  | 16           | 9
   quarry       | "Quarry"   | 16           | 13
   mine         | "Mine"     | 16           | 17
-  plateau      | "Plateau"  | 60           | 20
+  plateau      | "Plateau"  | 180          | 10
 }
 
 pub data Platform { town: Town, spot: Spot }

@@ -4,11 +4,11 @@ import ./track { Line }
 import ./traffic { Assignment, Percent, Shift }
 import ./train { Engine }
 
-pub const capital = 2400
+pub const capital = 2000
 pub const overheads = 120  // Wages and interest, each season.
 pub const survey_price = 40
 pub const shed_size = 3
-pub const concession_seasons = 20
+pub const concession_seasons = 24
 
 // Each engine can work for `hours` in the season.
 pub table Season | title: Str | hours: Size {

@@ -35,7 +35,7 @@ test "a forecast changes nothing, and comes true" {
 }
 
 test "a run of seasons stops when the plan is built" {
-  expect last_reply("lay 2 2; next 9").contains("(season 2 of 20)")
+  expect last_reply("lay 2 2; next 9").contains("(season 2 of 24)")
 }
 
 test "a run of seasons stops before the money runs out, and one more ends the game" {

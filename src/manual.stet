@@ -29,7 +29,8 @@ pub fn rules() -> List<Text> {
 
   text = """
     TRACK. A length crosses one column, and climbs {track.feet_per_percent} ft for each 1% of grade. To turn back,
-    lay a spur: a level dead end, with {track.places_per_column} places in each column. A survey costs {pounds(company.survey_price)}.
+    lay a spur: a level dead end, with {track.places_per_column} places in each column. Its second column costs double,
+    its third triple, and so on. A survey costs {pounds(company.survey_price)}.
     {tabulate(grounds, "LLRR").join("\n")}
 
     TRAINS. A train has to fit the shortest spur on its way, engine and all, and get up the steepest
@@ -52,8 +53,8 @@ pub fn rules() -> List<Text> {
 
 table reputation(times_capital: Int) -> Str {
   0     => "The investors have their railway, but not their money back."
-  1..=2 => "The investors are satisfied, and send a ham."
-  3..=4 => "The investors are delighted, and name an engine after you."
+  1..=4 => "The investors are satisfied, and send a ham."
+  5..=7 => "The investors are delighted, and name an engine after you."
   else  => "The investors put up your statue on the plateau."
 }
 

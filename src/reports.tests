@@ -15,10 +15,10 @@ test "a season's report shows progress, earnings, and what limited each train" {
     == Spring of year 1 ==
       Engine  Cargo     Trains  Wagons  Hours  Earned  Limit  Set by the
       1 Tank  supplies       1      10      4             28  level quay
-      1 Tank  supplies      12      60     90              7  3% grade from B 0 ft to C 30 ft
+      1 Tank  supplies      12      60     94              7  3% grade from B 0 ft to C 30 ft
     The crew finished 7 pieces of track. Nothing more is planned.
     The line has reached the Sawmill! Its freight starts next season.
-    Freight earned £0. Track cost £140 and bills £150, which leaves £2,070.
+    Freight earned £0. Track cost £140 and bills £150, which leaves £1,670.
     """
   summer = firm.play_season()
   expect season(firm, summer)
@@ -40,7 +40,7 @@ test "limits are given for each town on the line, and for its end" {
       Sawmill       11  Tank         7  3% grade from H 120 ft to I 150 ft
                         Mogul       12  3% grade from H 120 ft to I 150 ft
                         Mallet      18  3% grade from H 120 ft to I 150 ft
-      H 160 ft      14  Tank         4  5-place spur at I 150 ft
+      H 160 ft      13  Tank         4  5-place spur at I 150 ft
                         Mogul        3  5-place spur at I 150 ft
                         Mallet       1  5-place spur at I 150 ft
     """

@@ -53,7 +53,18 @@ pub fn Piece.exit_heading(self) -> Heading {
   if @shape is :length(_) { @heading } else if @heading is :east { :west } else { :east }
 }
 
-pub fn Piece.price(self) -> Int { @grounds.sum(ground => ground.price) }
+pub fn Piece.rise(self) -> Size {
+  if @shape is :length(grade) { grade * feet_per_percent } else { 0 }
+}
+
+// A spur's ledge cuts ever deeper into the slope, so its nth column costs n times as much.
+pub fn Piece.price(self) -> Int {
+  claim result >= 0
+
+  var total = 0
+  for i, ground in @grounds { total += (i + 1) * ground.price }
+  total
+}
 
 pub fn Piece.supplies(self) -> Int { @grounds.sum(ground => ground.supplies) }
 

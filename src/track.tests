@@ -6,9 +6,9 @@ test "a switchback turns the line back above itself" {
   expect line.heading() == :west
 }
 
-test "a piece costs what the ground under it does" {
+test "a spur costs what its ground does, and double for its second column" {
   piece = Piece { start: harbour, heading: :east, shape: :spur(2), grounds: [:meadow, :crag] }
-  expect piece.price() == Ground.meadow.price + Ground.crag.price
+  expect piece.price() == Ground.meadow.price + 2 * Ground.crag.price
   expect piece.supplies() == Ground.meadow.supplies + Ground.crag.supplies
 }
 

@@ -11,7 +11,7 @@ test "each supply train runs further than the last piece's, until the hours are 
   var line = planned_line([:lengths(2, 3)]), shifts = one_tank(hours: 13)
   expect haul_supplies(edit shifts, edit line, budget: 999, :remaining) == 2 * Ground.meadow.price
   expect loads(shifts[0]) == [10, 7]
-  expect (shifts[0].hours_used, line.finished_count, line.supplies_on_site) == (9, 1, 7)
+  expect (shifts[0].hours_used, line.finished_count, line.supplies_on_site) == (10, 1, 7)
 }
 
 test "supplies keep to their share of the hours" {

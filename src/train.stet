@@ -10,8 +10,9 @@ pub table Engine | title: Str | places: Size | pull: Size | price: Size | upkeep
 }
 
 const loading_hours = 4
-pub const hours_per_length = 1  // These two are for going up and coming back.
-pub const hours_per_spur = 2
+const hours_per_spur = 2  // These three are for going up and coming back.
+const lengths_per_hour = 2
+const feet_per_hour = 60
 
 // Each 1% of grade makes a wagon drag by as much again as it does on the level.
 pub spec fn can_pass(engine: Engine, wagons: Int, piece: Piece) -> Bool {
@@ -53,7 +54,9 @@ pub fn round_trip_hours(route: [Piece]) -> Int {
   claim result > 0
 
   spurs = route.count(piece => piece.shape is :spur(_))
-  loading_hours + (route.size - spurs) * hours_per_length + spurs * hours_per_spur
+  running = (route.size - spurs).ceil_div(lengths_per_hour)
+  climbing = route.sum(piece => piece.rise()).ceil_div(feet_per_hour)
+  loading_hours + running + climbing + spurs * hours_per_spur
 }
 
 // One trip from the harbour to the end of a route, and back.

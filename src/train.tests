@@ -19,7 +19,9 @@ test "on the quay, only the engine's pull limits it" {
   expect Engine.tank.limit_on([]) == Limit { wagons: 28, stretch: none }
 }
 
-test "a trip takes time to load, to run and to reverse" {
+test "a trip takes time to load, to run, to climb and to reverse" {
   expect round_trip_hours([]) == 4
   expect round_trip_hours(planned_line([:lengths(5, 3), :spur(4), :lengths(2, 1)]).pieces) == 13
+  expect round_trip_hours(planned_line([:lengths(6, 0)]).pieces) == 7
+  expect round_trip_hours(planned_line([:lengths(6, 6)]).pieces) == 13
 }
