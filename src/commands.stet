@@ -46,7 +46,7 @@ pub table Verb | usage: Str                | purpose: Str {
   quit         | "quit"                    | "give up"
 }
 
-pub type Mistake = unknown | misused(Verb)
+pub type Mistake = unknown | misused(Verb) | plateau_without_column
 
 fn parse_count(word: Str) -> Count? { Count.of(try word.to_int()) }
 

@@ -67,10 +67,11 @@ pub fn Company.has_reached_plateau(self) -> Bool {
   track.route_to(@line.finished(), @face, :plateau) is not none
 }
 
+pub fn Company.is_trading(self) -> Bool { @cash >= 0 and @seasons_played < concession_seasons }
+
 pub fn Company.ending(self) -> Ending? {
-  if @cash < 0 { return :bankrupt }
-  if @seasons_played < concession_seasons { return none }
-  if @has_reached_plateau() { :completed } else { :unfinished }
+  if @is_trading() { return none }
+  if @cash < 0 { :bankrupt } else if @has_reached_plateau() { :completed } else { :unfinished }
 }
 
 pub fn Company.survey(edit self, slope: Slope) {
@@ -107,7 +108,7 @@ pub fn Company.set_supply_share(edit self, number: Int, share: Percent) {
 }
 
 pub fn Company.play_season(edit self) -> Outcome {
-  require @ending() is none
+  require @is_trading()
   claim @cash == old @cash + result.earned - result.spent - result.bills
 
   // The crew never spends money that the season's bills need.

@@ -1,5 +1,6 @@
 import ./cliff { Town }
 import ./fixtures { sawmill_company }
+import ./track { Grade, SpurColumns }
 
 test "a survey is paid for once" {
   var firm = Company(1)
@@ -50,4 +51,80 @@ test "a line that pays its way but stops short loses the concession" {
   var firm = sawmill_company()
   while firm.ending() is none { _ = firm.play_season() }
   expect firm.ending() == :unfinished and firm.seasons_played == concession_seasons
+}
+
+// Plans a whole line, which joins each town that it can reach in a straight run.
+fn plan_to_plateau(edit firm: Company, grade: Grade, columns: SpurColumns) {
+  for slope in 2..=cliff.slope_count { firm.survey(slope) }
+  while firm.line.tip().height < cliff.plateau_height {
+    tip = firm.line.tip()
+    var next_grade = min(max(grade, 1), (cliff.plateau_height - tip.height) / 10)
+    if firm.face.platforms.first_where(platform => platform.spot.height > tip.height)
+        is some(next) {
+      next_grade = firm.line.grades_to(next.spot)[0] catch _ { next_grade }
+    }
+
+    if 0 <= tip.column + (columns + 1) * firm.line.heading().step < cliff.column_count {
+      firm.line.plan_length(firm.face, next_grade)
+    } else {
+      firm.line.plan_spur(firm.face, columns)
+    }
+  }
+}
+
+// Checks a season against its trains' waybills, as an auditor would.
+fn audit(before: Company, after: Company, outcome: Outcome) {
+  expect after.line.pieces == before.line.pieces
+  trips = outcome.shifts.flat_map(shift => shift.trips)
+  for i, shift in outcome.shifts {
+    expect shift.trips.all(trip => trip.train.engine == before.shed[i].engine)
+    expect shift.trips.sum(trip => trip.train.hours())
+      <= [200, 240, 200, 120][before.seasons_played % 4]
+  }
+
+  var fares = 0
+  for town in Town.all {
+    trains = trips.filter(trip => trip.cargo == traffic.Cargo.freight(town)).map(trip => trip.train)
+    for each_train in trains {
+      expect each_train.route == before.line.finished().first_items(each_train.route.size)
+      expect before.face.is_station(town, track.end_of(each_train.route))
+    }
+
+    wagons = trains.sum(each_train => each_train.wagons)
+    expect wagons <= town.demand
+    fares += wagons * town.rate
+  }
+
+  var works = 0
+  for site in before.line.finished_count..after.line.pieces.size {
+    piece = after.line.pieces[site]
+    waiting = if site == before.line.finished_count { before.line.supplies_on_site } else { 0 }
+    hauled = trips
+      .filter(trip => trip.cargo is :supplies and trip.train.route == after.line.pieces[..site])
+      .sum(trip => trip.train.wagons)
+    expect (site < after.line.finished_count) == (waiting + hauled == piece.supplies())
+    expect hauled == 0 or site <= after.line.finished_count
+    if waiting == 0 and hauled > 0 { works += piece.price() }
+  }
+
+  upkeep = before.shed.sum(assignment => assignment.engine.upkeep)
+  expect after.cash == before.cash + fares - works - overheads - upkeep
+}
+
+test "every season of a whole game passes an audit" (
+  number: Int,
+  grade: Grade,
+  columns: SpurColumns,
+  second_engine: Engine,
+  share: Percent,
+) {
+  var firm = Company(number)
+  plan_to_plateau(edit firm, grade, columns)
+  firm.buy(second_engine)
+  firm.set_supply_share(2, share)
+  while firm.is_trading() {
+    before = copy firm
+    outcome = firm.play_season()
+    audit(before, firm, outcome)
+  }
 }

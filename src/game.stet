@@ -8,6 +8,8 @@ import ./reports { pounds }
 import ./track { Line }
 import ./train { Engine }
 
+const ruin_warning = "Warning: as things stand, the money will run out this season."
+
 pub data Reply { lines: List<Text>, is_last: Bool = false }
 
 fn explain_track(refusal: track.Refusal) -> Text {
@@ -39,6 +41,8 @@ fn explain_company(refusal: company.Refusal) -> Text {
 fn explain_mistake(mistake: Mistake) -> Text {
   match mistake {
     :unknown => "That isn't a command. Type `help` to see them."
+    :plateau_without_column =>
+      "Choose where to meet the plateau, as in `to K {cliff.plateau_height}`."
     :misused(verb) => "Type `{verb.usage}` to {verb.purpose}."
   }
 }
@@ -53,9 +57,8 @@ fn extended(take line: Line, face: Cliff, extension: Extension) -> Line {
     :lay(count, grade) => for _ in 0..count { line.plan_length(face, grade) }
     :to_spot(spot) => aim(edit line, face, spot)
     :to_town(town) => {
-      // The plateau has no platform, so the player has to choose its column.
-      platform =
-        face.platforms.first_where(each => each.town == town) else fail Mistake.misused(:to)
+      platform = face.platforms.first_where(each => each.town == town)
+        else fail Mistake.plateau_without_column
       aim(edit line, face, platform.spot)
     }
     :spur(columns) => line.plan_spur(face, columns)
@@ -107,7 +110,7 @@ fn play_seasons(edit firm: Company, count: Count) -> List<Text> {
     }
 
     if is_about_to_fail(copy firm) {
-      lines.push("Warning: as things stand, the money will run out this season.")
+      lines.push(ruin_warning)
       break
     }
 
@@ -177,12 +180,17 @@ pub fn opening(firm: Company) -> List<Text> {
 }
 
 pub fn respond(edit firm: Company, typed: Str) -> Reply {
-  require firm.ending() is none
+  require firm.is_trading()
 
   {
     command = commands.parse(typed) else return Reply { lines: [] }
-    lines = obey(edit firm, command)
-    Reply { lines, is_last: command is :quit or firm.ending() is not none }
+    var lines = obey(edit firm, command)
+    if command is :survey(_) | :buy(_) | :sell(_) | :supply(_, _) | :extend(_)
+        and is_about_to_fail(firm) {
+      lines.push(ruin_warning)
+    }
+
+    Reply { lines, is_last: command is :quit or not firm.is_trading() }
   } catch e {
     reason = match e {
       Mistake(mistake) => explain_mistake(mistake)

@@ -51,3 +51,21 @@ test "the supply share is set for every engine, or for one" {
   _ = play(edit firm, "buy tank; buy tank; supply 80; supply 10 2")
   expect firm.shed.map(assignment => assignment.supply_share) == [80, 10, 80]
 }
+
+test "a purchase that would leave the bills unpaid brings a warning" {
+  expect not last_reply("buy mallet; buy mallet; survey 2").contains(ruin_warning)
+  expect last_reply("buy mallet; buy mallet; survey 2; survey 3").contains(ruin_warning)
+}
+
+expect last_reply("to plateau") == "Choose where to meet the plateau, as in `to K 1200`."
+
+test "no run of commands crashes the game, or disturbs finished track" (orders: List<Command>) {
+  var firm = Company(1)
+  _ = play(edit firm, "survey 2; survey 3; to sawmill; lay 6 2; next")
+  for order in orders {
+    if not firm.is_trading() { break }
+    finished = copy firm.line.finished()
+    _ = obey(edit firm, order) catch _ {}
+    expect firm.line.finished().first_items(finished.size) == finished
+  }
+}
