@@ -19,3 +19,23 @@ SPEC.md is a short brief, so these were decided here.
 6. The stretch that a report blames is on the train's route, and really stops it taking one more
    wagon.
 7. Supplies and freight share the same engine hours, and every pound is accounted for.
+
+## Other rules
+The game's `rules` and `engines` commands give the prices and the main rules. These are the rest.
+
+- The line is one chain that never goes down, has no branches, and ends where it meets the plateau.
+- Columns A and U take only spurs, so there's always room to reverse. The line climbs out of a spur.
+- A spur that crosses a town doesn't join it.
+- A spur at the railhead already limits supply trains, since they reverse on it to reach the work.
+- A piece is paid for when its first supplies are sent, and can't be dropped after that.
+- The crew begins no piece with money that the season's bills need.
+- A town sends freight from the season after it's joined.
+- The freight trip that earns most for each hour is run first, by whichever engine does it best.
+- An engine works 200 hours in spring and autumn, 240 in summer and 120 in winter. A round trip takes
+  4 hours, plus 1 for every two lengths, 1 for every 60 ft and 2 for each spur, each rounded up.
+- If several stretches allow equally few wagons, a report names the one nearest the harbour.
+- The shed holds three engines. They sell for half their price, and don't count toward the score.
+- A command that's refused changes nothing.
+- `next COUNT` stops early if the money is about to run out, or the plan ends short of the plateau
+  and has all been built.
+- A game isn't saved, but the same cliff and commands always give the same game.
