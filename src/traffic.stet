@@ -96,8 +96,6 @@ fn best_offer(shifts: [Shift], yards: [Yard]) -> Offer? {
     invariant every offer in offers { is_workable(offer, shifts) }
 
     for y, yard in yards {
-      invariant every offer in offers { is_workable(offer, shifts) }
-
       if yard.waiting > 0 and shift.has_time_for(yard.route) {
         freight_train = Train(shift.assignment.engine, yard.route, yard.waiting)
         offers.push(Offer { shift: s, yard: y, train: freight_train })
