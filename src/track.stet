@@ -164,6 +164,7 @@ pub fn Line.plan_spur(edit self, face: Cliff, columns: SpurColumns) {
 // Returns the gentlest grades that lead straight on from the tip to exactly this spot. The steeper
 // ones come first, since the line has to climb as it leaves a spur.
 pub fn Line.grades_to(self, target: Spot) -> List<Grade> {
+  if not is_open_to_lengths(target.column) { fail Refusal.off_the_face }
   lengths = (target.column - @tip().column) * @heading().step
   if lengths <= 0 { fail Refusal.not_ahead }
   if target.height < @tip().height { fail Refusal.not_climbable }

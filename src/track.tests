@@ -51,6 +51,7 @@ test "aiming at a spot spreads the climb evenly" {
   expect line.grades_to(Spot { column: 2, height: 50 }) fails :not_ahead
   expect line.grades_to(Spot { column: 4, height: 10 }) fails :not_climbable
   expect line.grades_to(Spot { column: 4, height: 45 }) fails :not_climbable
+  expect line.grades_to(Spot { column: Int.min_value(), height: 0 }) fails :off_the_face
 }
 
 test "only planned track can be dropped" {
