@@ -51,5 +51,6 @@ stretch that limited each train:
 
 ## What's only tested
 Generated games are audited each season, to see that freight runs only on finished track to its own
-town, that each engine gets the season's hours, and that the right amounts go in the books. The map,
-the wording of the reports, the commands and the endings have example tests.
+town, that each engine gets the season's hours, and that the right amounts go in the books. Example
+tests cover where a piece ends, what it costs and needs, and how long a trip takes, as well as the
+map, the wording of the reports, the commands and the endings.

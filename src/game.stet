@@ -79,14 +79,17 @@ fn extend(edit firm: Company, extension: Extension) -> List<Text> {
 // Warns of each town that the plan misses, for as long as the railhead is still no higher than it.
 fn missed_towns(firm: Company) -> List<Text> {
   line = firm.line
-  firm.face.platforms
-    .filter(
-      platform => track.end_of(line.finished()).height <= platform.spot.height < line.tip().height
-    )
-    .filter(platform => track.route_to(line.pieces, firm.face, platform.town) is none)
-    .map(
-      platform => "Warning: the plan climbs past the {platform.town.title}, at {platform.spot.label()}, without joining it."
-    )
+  var warnings = List<Text>()
+  for cliff.Platform { town, spot } in firm.face.platforms {
+    is_passed = track.end_of(line.finished()).height <= spot.height < line.tip().height
+    if is_passed and track.route_to(line.pieces, firm.face, town) is none {
+      warnings.push(
+        "Warning: the plan climbs past the {town.title}, at {spot.label()}, without joining it."
+      )
+    }
+  }
+
+  warnings
 }
 
 fn forecast(take firm: Company) -> List<Text> {
