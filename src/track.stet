@@ -40,6 +40,13 @@ pub type Refusal =
 
 // Where the next piece has to start.
 pub fn Piece.end(self) -> Spot {
+  // Height is gained only by a grade, which trains then have to pull up.
+  claim match @shape {
+    :length(grade) => result.height - @start.height == grade * 10
+      and result.column - @start.column == if @heading is :east { 1 } else { -1 }
+    :spur(_) => result == @start
+  }
+
   match @shape {
     :length(grade) => Spot {
       column: @start.column + @heading.step,
@@ -90,8 +97,22 @@ pub type Line {
   claim if @pieces.size > 0 { @pieces[0].start == harbour }
   claim every i in 1..@pieces.size { @pieces[i].start == @pieces[i - 1].end() }
 
-  // It never rises above the plateau.
-  claim every piece in @pieces { piece.end().height <= plateau_height }
+  // It turns back after each spur and nowhere else, so no train reverses without a spur to fit.
+  claim every i in 1..@pieces.size {
+    (@pieces[i].heading != @pieces[i - 1].heading) == (@pieces[i - 1].shape is :spur(_))
+  }
+
+  // It climbs out of each spur, so it never lies on top of itself.
+  claim every i in 1..@pieces.size {
+    if @pieces[i - 1].shape is :spur(_) { @pieces[i].end().height > @pieces[i].start.height }
+  }
+
+  // It never goes down, ends where it meets the plateau, and leaves the outermost columns to spurs.
+  claim every piece in @pieces {
+    0 <= piece.start.height < plateau_height
+      and piece.start.height <= piece.end().height <= plateau_height
+      and 0 < piece.end().column < column_count - 1
+  }
 
   // All the supplies in a finished piece were hauled to that very piece, and none have been hauled
   // beyond the railhead.
@@ -106,6 +127,15 @@ pub type Line {
     old @finished_count <= @finished_count
       and every i in 0..old @finished_count { @pieces[i] == (old @pieces)[i] }
   }
+
+// A zigzag can't be had without a spur: two lengths in a row always end two columns further on.
+pub proof fn no_hairpins(line: Line) {
+  claim every i in 1..line.pieces.size {
+    if line.pieces[i - 1].shape is :length(_) and line.pieces[i].shape is :length(_) {
+      (line.pieces[i].end().column - line.pieces[i - 1].start.column).abs() == 2
+    }
+  }
+}
 
 pub fn Line.new() -> Line { Line {} }
 

@@ -20,6 +20,13 @@ test "track that can't be laid is refused" {
   expect planned_line([:lengths(1, 1), :spur(1), :lengths(1, 0)]) fails :level_after_spur
 }
 
+test "the west edge, like the east, takes a spur but no length" {
+  westward: List<fixtures.Leg> = [:lengths(2, 1), :spur(1), :lengths(2, 1)]
+  expect planned_line(westward + [:lengths(1, 1)]) fails :off_the_face
+  expect planned_line(westward + [:spur(2)]) fails :off_the_face
+  expect planned_line(westward + [:spur(1), :lengths(1, 1)]).tip() == Spot { column: 2, height: 50 }
+}
+
 test "the line has to meet the plateau exactly, and ends there" {
   var line = planned_line([:lengths(18, 6), :spur(1), :lengths(2, 4)])
   expect line.plan_length(surveyed_cliff(), 6) fails :above_plateau(20)
@@ -41,6 +48,11 @@ test "track joins the sawmill at I 150, and not 10 ft above or below it" {
   line = planned_line([:lengths(6, 2), :lengths(1, last_grade), :lengths(2, 0)])
   route = route_to(line.pieces, surveyed_cliff(), :sawmill)
   expect route?.size == if last_grade == 3 { some(7) } else { none }
+}
+
+test "a spur that crosses the sawmill doesn't join it" {
+  line = planned_line([:lengths(5, 3), :spur(each(2, 3)), :lengths(1, 1)])
+  expect route_to(line.pieces, surveyed_cliff(), :sawmill) is none
 }
 
 test "aiming at a spot spreads the climb evenly" {
