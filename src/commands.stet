@@ -1,12 +1,10 @@
 // Reads what the player types.
 import ./cliff { Slope, Spot, Town }
-import ./track { Grade, SpurColumns }
+import ./track { Extension, Grade, SpurColumns }
 import ./traffic { Percent }
 import ./train { Engine }
 
 pub type Count = Size where it >= 1
-
-pub type Extension = lay(Count, Grade) | to_spot(Spot) | to_town(Town) | spur(SpurColumns)
 
 pub type Command =
   | map
@@ -46,7 +44,7 @@ pub table Verb | usage: Str                | purpose: Str {
   quit         | "quit"                    | "give up"
 }
 
-pub type Mistake = unknown | misused(Verb) | plateau_without_column
+pub type Mistake = unknown | misused(Verb)
 
 fn parse_count(word: Str) -> Count? { Count.of(try word.to_int()) }
 

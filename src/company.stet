@@ -1,6 +1,6 @@
 // The company: its money, its engines, and the passing of the seasons.
 import ./cliff { Cliff, Slope }
-import ./track { Line }
+import ./track { Extension, Line }
 import ./traffic { Assignment, Percent, Shift }
 import ./train { Engine }
 
@@ -45,7 +45,7 @@ pub data Outcome {
 
 pub type Company {
   pub readonly face: Cliff,
-  pub line: Line = Line(),
+  pub readonly line: Line = Line(),
   pub readonly shed: List<Assignment> = [Assignment { engine: :tank }],
   pub readonly cash: Int = capital,
   pub readonly books: Books = Books {},
@@ -54,6 +54,8 @@ pub type Company {
   // Every pound is in the books.
   claim @cash + @books.surveys + @books.track + @books.engines + @books.bills
     == capital + @books.freight
+
+  claim every method { track.keeps_work(old @line, @line) }
 
 pub fn Company.new(cliff_number: Int) -> Company { Company { face: Cliff(cliff_number) } }
 
@@ -81,6 +83,10 @@ pub fn Company.survey(edit self, slope: Slope) {
   @books.surveys += survey_price
   @face.survey(slope)
 }
+
+pub fn Company.extend(edit self, extension: Extension) { @line.extend(@face, extension) }
+
+pub fn Company.unplan(edit self, count: Size) { @line.unplan(count) }
 
 pub fn Company.buy(edit self, engine: Engine) {
   if @shed.size == shed_size { fail Refusal.shed_full }

@@ -38,7 +38,7 @@ test "hours that go to supplies are lost to freight" {
   var earner = sawmill_company()
   _ = earner.play_season()
   earner.survey(3)
-  for _ in 0..11 { earner.line.plan_length(earner.face, 1) }
+  earner.extend(:lay(11, 1))
 
   var builder = copy earner
   earner.set_supply_share(1, 0)
@@ -65,9 +65,9 @@ fn plan_to_plateau(edit firm: Company, grade: Grade, columns: SpurColumns) {
     }
 
     if 0 <= tip.column + (columns + 1) * firm.line.heading().step < cliff.column_count {
-      firm.line.plan_length(firm.face, next_grade)
+      firm.extend(:lay(1, next_grade))
     } else {
-      firm.line.plan_spur(firm.face, columns)
+      firm.extend(:spur(columns))
     }
   }
 }

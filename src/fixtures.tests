@@ -37,6 +37,6 @@ pub fn finish_pieces(edit line: Line, count: Int) {
 pub fn sawmill_company() -> Company {
   var firm = Company(1)
   firm.survey(2)
-  for grade in [3, 2, 2, 2, 2, 2, 2] { firm.line.plan_length(firm.face, grade) }
+  for grade in [3, 2, 2, 2, 2, 2, 2] { firm.extend(:lay(1, grade)) }
   firm
 }

@@ -1,11 +1,11 @@
 // Carries out the player's commands, and words the replies.
-import ./cliff { Cliff, Spot }
-import ./commands { Command, Count, Extension, Mistake, Verb }
+import ./cliff
+import ./commands { Command, Count, Mistake, Verb }
 import ./company { Company }
 import ./drawing
 import ./manual
 import ./reports { pounds }
-import ./track { Line }
+import ./track { Extension }
 import ./train { Engine }
 
 const ruin_warning = "Warning: as things stand, the money will run out this season."
@@ -26,6 +26,8 @@ fn explain_track(refusal: track.Refusal) -> Text {
     :not_climbable =>
       "The line never goes down, and it climbs in steps of {track.feet_per_percent} ft."
     :too_steep => "That would be steeper than {track.max_grade}%. Gain height with a switchback."
+    :plateau_without_column =>
+      "Choose where to meet the plateau, as in `to K {cliff.plateau_height}`."
   }
 }
 
@@ -41,35 +43,13 @@ fn explain_company(refusal: company.Refusal) -> Text {
 fn explain_mistake(mistake: Mistake) -> Text {
   match mistake {
     :unknown => "That isn't a command. Type `help` to see them."
-    :plateau_without_column =>
-      "Choose where to meet the plateau, as in `to K {cliff.plateau_height}`."
     :misused(verb) => "Type `{verb.usage}` to {verb.purpose}."
   }
 }
 
-fn aim(edit line: Line, face: Cliff, target: Spot) {
-  for grade in line.grades_to(target) { line.plan_length(face, grade) }
-}
-
-// This works on a copy, so that a command that's refused partway plans nothing.
-fn extended(take line: Line, face: Cliff, extension: Extension) -> Line {
-  match extension {
-    :lay(count, grade) => for _ in 0..count { line.plan_length(face, grade) }
-    :to_spot(spot) => aim(edit line, face, spot)
-    :to_town(town) => {
-      platform = face.platforms.first_where(each => each.town == town)
-        else fail Mistake.plateau_without_column
-      aim(edit line, face, platform.spot)
-    }
-    :spur(columns) => line.plan_spur(face, columns)
-  }
-
-  line
-}
-
 fn extend(edit firm: Company, extension: Extension) -> List<Text> {
   size_before = firm.line.pieces.size
-  firm.line = extended(copy firm.line, firm.face, extension)
+  firm.extend(extension)
   longest = Engine.all.map(engine => "{engine.title} {engine.limit_on(firm.line.pieces).wagons}")
   reports.stretches(firm.line.pieces[size_before..])
     + [reports.plan_summary(firm.line), "Wagons in a train to there: {longest.join(", ")}."]
@@ -124,6 +104,11 @@ fn play_seasons(edit firm: Company, count: Count) -> List<Text> {
 }
 
 fn obey(edit firm: Company, command: Command) -> List<Text> {
+  claim track.keeps_work(old firm.line, firm.line)
+
+  // A command that's refused changes nothing.
+  claim if fails { identical(firm, old firm) }
+
   match command {
     :map => drawing.draw(firm.face, firm.line)
     :survey(slope) => {
@@ -132,8 +117,8 @@ fn obey(edit firm: Company, command: Command) -> List<Text> {
         + ["Slope {slope} is surveyed. You have {pounds(firm.cash)}."]
     }
     :extend(extension) => extend(edit firm, extension)
-    :undo(count) => undo(edit firm.line, count)
-    :undo_all => undo(edit firm.line, firm.line.planned().size)
+    :undo(count) => undo(edit firm, count)
+    :undo_all => undo(edit firm, firm.line.planned().size)
     :plan => reports.stretches(firm.line.planned())
       + [reports.plan_summary(firm.line)]
       + reports.limits(firm.face, firm.line.pieces)
@@ -167,11 +152,11 @@ fn obey(edit firm: Company, command: Command) -> List<Text> {
   }
 }
 
-fn undo(edit line: Line, count: Size) -> List<Text> {
-  planned_before = line.planned().size
-  line.unplan(count)
-  var lines: List<Text> = [reports.plan_summary(line)]
-  if count >= planned_before and not line.planned().is_empty() {
+fn undo(edit firm: Company, count: Size) -> List<Text> {
+  planned_before = firm.line.planned().size
+  firm.unplan(count)
+  var lines: List<Text> = [reports.plan_summary(firm.line)]
+  if count >= planned_before and not firm.line.planned().is_empty() {
     lines.push("The crew has begun that piece, so it stays.")
   }
 
@@ -184,6 +169,9 @@ pub fn opening(firm: Company) -> List<Text> {
 
 pub fn respond(edit firm: Company, typed: Str) -> Reply {
   require firm.is_trading()
+
+  // Company's own claim covers its methods, but not a command that replaces the whole company.
+  claim track.keeps_work(old firm.line, firm.line)
 
   {
     command = commands.parse(typed) else return Reply { lines: [] }

@@ -27,6 +27,8 @@ pub data Piece {
   grounds: List<Ground>,  // One for each column that it covers.
 }
 
+pub type Extension = lay(count: Size, Grade) | to_spot(Spot) | to_town(Town) | spur(SpurColumns)
+
 pub type Refusal =
   | already_at_plateau
   | off_the_face
@@ -37,6 +39,7 @@ pub type Refusal =
   | not_ahead
   | not_climbable
   | too_steep
+  | plateau_without_column
 
 // Where the next piece has to start.
 pub fn Piece.end(self) -> Spot {
@@ -122,11 +125,14 @@ pub type Line {
     if site > @finished_count { hauled_to(site, @deliveries) == 0 }
   }
 
-  // Finished track is never changed or taken up.
-  claim every method {
-    old @finished_count <= @finished_count
-      and every i in 0..old @finished_count { @pieces[i] == (old @pieces)[i] }
-  }
+  claim every method { keeps_work(old self, self) }
+
+// Finished track is never changed or taken up, and nor is a piece that the crew has begun.
+pub spec fn keeps_work(before: Line, after: Line) -> Bool {
+  before.finished_count <= after.finished_count
+    and before.begun_count() <= after.begun_count()
+    and every i in 0..before.begun_count() { after.pieces[i] == before.pieces[i] }
+}
 
 // A zigzag can't be had without a spur: two lengths in a row always end two columns further on.
 pub proof fn no_hairpins(line: Line) {
@@ -142,6 +148,11 @@ pub fn Line.new() -> Line { Line {} }
 pub fn Line.finished(self) -> [Piece] { @pieces[..@finished_count] }
 
 pub fn Line.planned(self) -> [Piece] { @pieces[@finished_count..] }
+
+// The finished pieces, and the next one too if any of its supplies have come.
+pub fn Line.begun_count(self) -> Int {
+  @finished_count + if @supplies_on_site > 0 { 1 } else { 0 }
+}
 
 // The far end of the plan.
 pub fn Line.tip(self) -> Spot { end_of(@pieces) }
@@ -206,10 +217,32 @@ pub fn Line.grades_to(self, target: Spot) -> List<Grade> {
   List.filled_by(lengths, i => Grade(percent / lengths + if i < percent % lengths { 1 } else { 0 }))
 }
 
+fn Line.aim(edit self, face: Cliff, target: Spot) {
+  for grade in @grades_to(target) { @plan_length(face, grade) }
+}
+
+// This works on a copy, so that an extension that's refused partway plans nothing.
+pub fn Line.extend(edit self, face: Cliff, extension: Extension) {
+  claim if fails { identical(self, old self) }
+
+  var draft = copy self
+  match extension {
+    :lay(count, grade) => for _ in 0..count { draft.plan_length(face, grade) }
+    :to_spot(spot) => draft.aim(face, spot)
+    :to_town(town) => {
+      platform = face.platforms.first_where(each => each.town == town)
+        else fail Refusal.plateau_without_column
+      draft.aim(face, platform.spot)
+    }
+    :spur(columns) => draft.plan_spur(face, columns)
+  }
+
+  self = draft
+}
+
 // Drops up to `count` pieces from the end of the plan, but not one that the crew has begun.
 pub fn Line.unplan(edit self, count: Size) {
-  begun_count = @finished_count + if @supplies_on_site > 0 { 1 } else { 0 }
-  @pieces.truncate(max(@pieces.size - count, begun_count))
+  @pieces.truncate(max(@pieces.size - count, @begun_count()))
 }
 
 // How many more wagons the piece at the railhead needs.
