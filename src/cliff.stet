@@ -101,8 +101,23 @@ fn add_band(
   }
 }
 
+// Whether a survey has shown this ground there. The plateau is all meadow, and needs no survey.
+pub spec fn Cliff.shows(self, ground: Ground, column: Int, height: Int) -> Bool {
+  if height == plateau_height { return ground is :meadow }
+  tier = height / (slope_rows * row_height)
+  (any slope in @surveyed { slope == tier * slopes_across + column / slope_columns + 1 })
+    and @rows.get(height / row_height) is some(row)
+    and row.get(column) == ground
+}
+
 // Returns none until the spot's slope has been surveyed.
 pub fn Cliff.ground_at(self, spot: Spot) -> Ground? {
+  claim if 0 <= spot.column < column_count and 0 <= spot.height <= plateau_height {
+    every ground: Ground {
+      (result == ground) == @shows(ground, spot.column, spot.height)
+    }
+  }
+
   slope = spot.slope() else return :meadow
   if @is_surveyed(slope) { @rows[spot.height / row_height][spot.column] } else { none }
 }

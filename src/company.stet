@@ -55,6 +55,9 @@ pub type Company {
   claim @cash + @books.surveys + @books.track + @books.engines + @books.bills
     == capital + @books.freight
 
+  // All track is on surveyed ground, and gets its price and its supplies from what's really there.
+  claim @line.lies_on(@face)
+
   claim every method { track.keeps_work(old @line, @line) }
 
 pub fn Company.new(cliff_number: Int) -> Company { Company { face: Cliff(cliff_number) } }

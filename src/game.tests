@@ -69,3 +69,11 @@ test "no run of commands crashes the game, or disturbs finished track" (orders: 
     expect firm.line.finished().first_items(finished.size) == finished
   }
 }
+
+test "the plan prices each kind of ground as the rules say" {
+  // At sea level, columns J, K, P and Q are scree, L and M are crag, and O is a ravine.
+  expect last_reply("survey 2; survey 3; lay 18 0")
+    .contains("to T 0 ft  £800  252 wagons  4 embankments, 1 trestle, 2 cuttings\n")
+  expect last_reply("survey 2; to J 0; spur 3")
+    .contains("spur at J 0 ft  £840  64 wagons  1 embankment, 2 cuttings\n")
+}

@@ -67,6 +67,14 @@ pub fn Piece.rise(self) -> Size {
   if @shape is :length(grade) { grade * feet_per_percent } else { 0 }
 }
 
+// It records just what a survey has shown, for each column that it covers.
+pub spec fn Piece.lies_on(self, face: Cliff) -> Bool {
+  @grounds.size == (if @shape is :spur(columns) { columns } else { 1 })
+    and every i, ground in @grounds {
+      face.shows(ground, @start.column + (i + 1) * @heading.step, @start.height + @rise())
+    }
+}
+
 // A spur's ledge cuts ever deeper into the slope, so its nth column costs n times as much.
 pub fn Piece.price(self) -> Int {
   claim result >= 0
@@ -134,6 +142,10 @@ pub spec fn keeps_work(before: Line, after: Line) -> Bool {
     and every i in 0..before.begun_count() { after.pieces[i] == before.pieces[i] }
 }
 
+pub spec fn Line.lies_on(self, face: Cliff) -> Bool {
+  every piece in @pieces { piece.lies_on(face) }
+}
+
 // A zigzag can't be had without a spur: two lengths in a row always end two columns further on.
 pub proof fn no_hairpins(line: Line) {
   claim every i in 1..line.pieces.size {
@@ -167,7 +179,16 @@ fn surveyed_ground(face: Cliff, spot: Spot) -> Ground {
 // The outermost columns are kept for spurs, so that the line always has room to reverse.
 fn is_open_to_lengths(column: Int) -> Bool { 1 <= column < column_count - 1 }
 
+spec fn adds_piece(before: [Piece], after: [Piece], shape: Shape, face: Cliff) -> Bool {
+  after.last() is some(piece)
+    and after == before + [piece]
+    and piece.shape == shape
+    and piece.lies_on(face)
+}
+
 pub fn Line.plan_length(edit self, face: Cliff, grade: Grade) {
+  claim if succeeds { adds_piece(old @pieces, @pieces, :length(grade), face) }
+
   start = @tip()
   heading = @heading()
   end = Spot {
@@ -187,6 +208,8 @@ pub fn Line.plan_length(edit self, face: Cliff, grade: Grade) {
 }
 
 pub fn Line.plan_spur(edit self, face: Cliff, columns: SpurColumns) {
+  claim if succeeds { adds_piece(old @pieces, @pieces, :spur(columns), face) }
+
   start = @tip()
   heading = @heading()
   if start.height == plateau_height { fail Refusal.already_at_plateau }
@@ -223,6 +246,7 @@ fn Line.aim(edit self, face: Cliff, target: Spot) {
 
 // This works on a copy, so that an extension that's refused partway plans nothing.
 pub fn Line.extend(edit self, face: Cliff, extension: Extension) {
+  claim if (old self).lies_on(face) { @lies_on(face) }
   claim if fails { identical(self, old self) }
 
   var draft = copy self
