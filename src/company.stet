@@ -55,6 +55,9 @@ pub type Company {
   claim @cash + @books.surveys + @books.track + @books.engines + @books.bills
     == capital + @books.freight
 
+  // Each piece that has been begun was paid for once, at its full price, and no other piece was.
+  claim @books.track == @line.outlay()
+
   // All track is on surveyed ground, and gets its price and its supplies from what's really there.
   claim @line.lies_on(@face)
 
@@ -80,6 +83,11 @@ pub fn Company.ending(self) -> Ending? {
 }
 
 pub fn Company.survey(edit self, slope: Slope) {
+  claim fails == ((old @face).is_surveyed(slope) or old @cash < survey_price)
+  claim if succeeds {
+    @face.is_surveyed(slope) and @cash == old @cash - survey_price
+  }
+
   if @face.is_surveyed(slope) { fail Refusal.already_surveyed }
   if survey_price > @cash { fail Refusal.too_dear(survey_price) }
   @cash -= survey_price
@@ -92,6 +100,11 @@ pub fn Company.extend(edit self, extension: Extension) { @line.extend(@face, ext
 pub fn Company.unplan(edit self, count: Size) { @line.unplan(count) }
 
 pub fn Company.buy(edit self, engine: Engine) {
+  claim fails == ((old @shed).size == shed_size or old @cash < engine.price)
+  claim if succeeds {
+    @shed == old @shed + [Assignment { engine }] and @cash == old @cash - engine.price
+  }
+
   if @shed.size == shed_size { fail Refusal.shed_full }
   if engine.price > @cash { fail Refusal.too_dear(engine.price) }
   @cash -= engine.price
@@ -106,6 +119,13 @@ fn Company.shed_index(self, number: Int) -> Size {
 }
 
 pub fn Company.sell(edit self, number: Int) -> Engine {
+  claim succeeds == (1 <= number <= (old @shed).size)
+  claim if succeeds {
+    result == (old @shed)[number - 1].engine
+      and @shed == (old @shed).without(number - 1)
+      and 2 * (@cash - old @cash) == result.price
+  }
+
   engine = @shed.remove(@shed_index(number)).engine
   @cash += resale_price(engine)
   @books.engines -= resale_price(engine)

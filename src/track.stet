@@ -76,8 +76,13 @@ pub spec fn Piece.lies_on(self, face: Cliff) -> Bool {
 }
 
 // A spur's ledge cuts ever deeper into the slope, so its nth column costs n times as much.
+pub spec fn Piece.exact_price(self) -> Int {
+  range_list(0, @grounds.size).sum(i => (i + 1) * @grounds[i].price)
+}
+
 pub fn Piece.price(self) -> Int {
   claim result >= 0
+  claim result == @exact_price()
 
   var total = 0
   for i, ground in @grounds { total += (i + 1) * ground.price }
@@ -145,6 +150,9 @@ pub spec fn keeps_work(before: Line, after: Line) -> Bool {
 pub spec fn Line.lies_on(self, face: Cliff) -> Bool {
   every piece in @pieces { piece.lies_on(face) }
 }
+
+// The price of all the pieces that have been begun.
+pub spec fn Line.outlay(self) -> Int { @pieces[..@begun_count()].sum(piece => piece.exact_price()) }
 
 // A zigzag can't be had without a spur: two lengths in a row always end two columns further on.
 pub proof fn no_hairpins(line: Line) {

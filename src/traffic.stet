@@ -56,6 +56,7 @@ pub fn haul_supplies(
   hours: SupplyHours,
 ) -> Int {
   claim 0 <= result <= max(budget, 0)
+  claim result == line.outlay() - (old line).outlay()
 
   var spent = 0
   for edit shift in shifts {
