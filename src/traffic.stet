@@ -57,6 +57,7 @@ pub fn haul_supplies(
 ) -> Int {
   claim 0 <= result <= max(budget, 0)
   claim result == line.outlay() - (old line).outlay()
+  claim track.keeps_work(old line, line)
 
   var spent = 0
   for edit shift in shifts {
@@ -82,31 +83,100 @@ pub fn haul_supplies(
 // The freight that's still waiting in a town.
 data Yard { town: Town, route: List<Piece>, waiting: Size }
 
-data Offer { shift: Int, yard: Int, train: Train }
+data Offer { shift: Int, yard: Int, train: Train, fare: Int, hours: Int } where hours > 0
 
-spec fn is_workable(offer: Offer, shifts: [Shift]) -> Bool {
-  shifts.get(offer.shift) is some(shift) and shift.has_time_for(offer.train.route)
+spec fn can_serve(shift: Shift, yard: Yard) -> Bool {
+  yard.waiting > 0 and shift.hours_used + train.round_trip_hours(yard.route) <= shift.hours
 }
 
-// Returns the trip that earns most for each hour, of those that some engine has time for.
-fn best_offer(shifts: [Shift], yards: [Yard]) -> Offer? {
-  claim if result is some(offer) { is_workable(offer, shifts) }
+spec fn full_load(shift: Shift, yard: Yard) -> Int {
+  min(yard.waiting, shift.assignment.engine.limit_on(yard.route).wagons)
+}
 
-  var offers = List<Offer>()
-  for s, shift in shifts {
-    invariant every offer in offers { is_workable(offer, shifts) }
+spec fn is_workable(offer: Offer, shifts: [Shift], yards: [Yard]) -> Bool {
+  shifts.get(offer.shift) is some(shift)
+    and yards.get(offer.yard) is some(yard)
+    and can_serve(shift, yard)
+    and offer.train.engine == shift.assignment.engine
+    and offer.train.route == yard.route
+    and offer.train.wagons == full_load(shift, yard)
+    and offer.fare == offer.train.wagons * yard.town.rate
+    and offer.hours == train.round_trip_hours(yard.route)
+}
 
-    for y, yard in yards {
-      if yard.waiting > 0 and shift.has_time_for(yard.route) {
-        freight_train = Train(shift.assignment.engine, yard.route, yard.waiting)
-        offers.push(Offer { shift: s, yard: y, train: freight_train })
+// The trips that some engine has time for.
+fn workable_offers(shifts: [Shift], yards: [Yard]) -> List<Offer> {
+  claim every offer in result { is_workable(offer, shifts, yards) }
+  claim every s, shift in shifts {
+    every y, yard in yards {
+      if can_serve(shift, yard) {
+        any offer in result { offer.shift == s and offer.yard == y }
       }
     }
   }
 
-  offers.max_by(offer => {
-    F64(offer.train.wagons * yards[offer.yard].town.rate) / F64(offer.train.hours())
-  })
+  var offers = List<Offer>()
+  for s, shift in shifts {
+    invariant every offer in offers { is_workable(offer, shifts, yards) }
+
+    for y, yard in yards {
+      if yard.waiting > 0 and shift.has_time_for(yard.route) {
+        freight_train = Train(shift.assignment.engine, yard.route, yard.waiting)
+        fare = freight_train.wagons * yard.town.rate
+        offers.push(Offer {
+          shift: s,
+          yard: y,
+          train: freight_train,
+          fare,
+          hours: freight_train.hours(),
+        })
+      }
+    }
+  }
+
+  offers
+}
+
+proof fn rates_are_ordered(a: Offer, b: Offer, c: Offer) {
+  claim if a.fare * b.hours <= b.fare * a.hours and b.fare * c.hours <= c.fare * b.hours {
+    a.fare * c.hours <= c.fare * a.hours
+  }
+}
+
+// Returns the trip that earns most for each hour, of those that some engine has time for. To keep
+// the comparison exact, it multiplies out the hours and doesn't divide by them.
+fn best_offer(shifts: [Shift], yards: [Yard]) -> Offer? {
+  claim if result is some(offer) { is_workable(offer, shifts, yards) }
+  claim every shift in shifts {
+    every yard in yards {
+      if can_serve(shift, yard) {
+        result is some(offer)
+          and full_load(shift, yard) * yard.town.rate * offer.hours
+            <= offer.fare * train.round_trip_hours(yard.route)
+      }
+    }
+  }
+
+  offers = workable_offers(shifts, yards)
+  if offers.is_empty() { return none }
+
+  var best = 0
+  for at, offer in offers {
+    invariant 0 <= best < offers.size
+    invariant every seen in offers[..at] {
+      seen.fare * offers[best].hours <= offers[best].fare * seen.hours
+    }
+
+    if offer.fare * offers[best].hours > offers[best].fare * offer.hours {
+      prove every seen in offers[..at] { seen.fare * offer.hours <= offer.fare * seen.hours } by {
+        rates_are_ordered(seen, offers[best], offer)
+      }
+
+      best = at
+    }
+  }
+
+  offers[best]
 }
 
 // Carries freight from the towns that `open_track` joins. Returns what it earned.
@@ -121,7 +191,7 @@ pub fn haul_freight(edit shifts: List<Shift>, open_track: [Piece], face: Cliff) 
   while best_offer(shifts, yards) is some(offer) {
     edit yard = yards[offer.yard]
     yard.waiting -= offer.train.wagons
-    earned += offer.train.wagons * yard.town.rate
+    earned += offer.fare
     shifts[offer.shift].run(Trip { cargo: :freight(yard.town), train: offer.train })
   }
 

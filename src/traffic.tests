@@ -1,5 +1,5 @@
 import ./cliff { Ground }
-import ./fixtures { planned_line, surveyed_cliff }
+import ./fixtures { Leg, planned_line, surveyed_cliff }
 
 fn one_tank(hours: Size, supply_share: Percent = 50) -> List<Shift> {
   [Shift(Assignment { engine: :tank, supply_share }, hours)]
@@ -48,4 +48,16 @@ test "freight goes to the engine that earns most by it" {
   open_track = planned_line([:lengths(6, 2), :lengths(1, 3)]).pieces
   _ = haul_freight(edit shifts, open_track, surveyed_cliff())
   expect loads(shifts[0]) == [4] and loads(shifts[1]) == [12]
+}
+
+test "a short trip that earns more for each hour goes before a long one that earns more in all" {
+  to_sawmill: List<Leg> = [:lengths(6, 2), :lengths(1, 3)]
+  onward: List<Leg> = [:lengths(10, 3), :spur(2), :lengths(16, 3), :spur(2), :lengths(9, 3)]
+  open_track = planned_line(to_sawmill + onward).pieces
+
+  // A full train earns £63 in 11 hours from the sawmill, or £70 in 49 from the plateau.
+  (hours, plateau_trains) = each((49, 0), (81, 0), (82, 1))
+  var shifts = one_tank(hours)
+  expect haul_freight(edit shifts, open_track, surveyed_cliff()) == 144 + 70 * plateau_trains
+  expect shifts[0].trips[..3].all(trip => trip.cargo is :freight(:sawmill))
 }
