@@ -143,6 +143,19 @@ pub fn Company.play_season(edit self) -> Outcome {
   // The crew never spends money that the season's bills need.
   claim if @cash < 0 { result.spent == 0 }
 
+  // Each engine in the shed works one shift, of the season's hours.
+  claim result.shifts.size == @shed.size and every s, shift in result.shifts {
+    shift.assignment == @shed[s] and shift.hours == season_after(old @seasons_played).hours
+  }
+
+  // Every train runs from the harbour over finished track, and so is limited by all that it passes.
+  // Freight uses only the track that was finished before the season began.
+  claim every shift in result.shifts {
+    every trip in shift.trips {
+      trip.brings_supplies(@line.finished()) or trip.serves_town((old @line).finished(), @face)
+    }
+  }
+
   seasons_before = @seasons_played
   finished_before = @line.finished_count
   bills = @bills()

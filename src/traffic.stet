@@ -23,6 +23,30 @@ pub type Shift {
   claim @hours_used == @trips.sum(trip => trip.train.hours())
   claim @hours_used <= @hours
 
+  claim every trip in @trips { trip.train.engine == @assignment.engine }
+
+// The same engines have the same hours, and all that's new is trips that `is_allowed` accepts.
+spec fn only_adds(before: [Shift], after: [Shift], is_allowed: fn(Trip) -> Bool) -> Bool {
+  after.size == before.size and every s, shift in after {
+    shift.assignment == before[s].assignment
+      and shift.hours == before[s].hours
+      and before[s].trips.is_prefix_of(shift.trips)
+      and every t in before[s].trips.size..shift.trips.size { is_allowed(shift.trips[t]) }
+  }
+}
+
+pub spec fn Trip.brings_supplies(self, finished: [Piece]) -> Bool {
+  @cargo is :supplies and @train.route.is_prefix_of(finished)
+}
+
+// Its route leaves out none of the track between the harbour and its town.
+pub spec fn Trip.serves_town(self, open_track: [Piece], face: Cliff) -> Bool {
+  @cargo is :freight(town)
+    and @train.route.is_prefix_of(open_track)
+    and @train.route.last() is some(piece)
+    and face.is_station(town, piece.end())
+}
+
 pub fn Shift.new(assignment: Assignment, hours: Size) -> Shift { Shift { assignment, hours } }
 
 fn Shift.has_time_for(self, route: [Piece], share: Percent = 100) -> Bool {
@@ -31,6 +55,7 @@ fn Shift.has_time_for(self, route: [Piece], share: Percent = 100) -> Bool {
 
 fn Shift.run(edit self, take trip: Trip) {
   proved require @hours_used + trip.train.hours() <= @hours
+  proved require trip.train.engine == @assignment.engine
 
   @hours_used += trip.train.hours()
   @trips.push(trip)
@@ -57,7 +82,8 @@ pub fn haul_supplies(
 ) -> Int {
   claim 0 <= result <= max(budget, 0)
   claim result == line.outlay() - (old line).outlay()
-  claim track.keeps_work(old line, line)
+  claim track.keeps_work(old line, line) and line.pieces == old line.pieces
+  claim only_adds(old shifts, shifts, trip => trip.brings_supplies(line.finished()))
 
   var spent = 0
   for edit shift in shifts {
@@ -182,6 +208,7 @@ fn best_offer(shifts: [Shift], yards: [Yard]) -> Offer? {
 // Carries freight from the towns that `open_track` joins. Returns what it earned.
 pub fn haul_freight(edit shifts: List<Shift>, open_track: [Piece], face: Cliff) -> Int {
   claim result >= 0
+  claim only_adds(old shifts, shifts, trip => trip.serves_town(open_track, face))
 
   var yards = Town.all.filter_map(town => {
     Yard { town, route: try track.route_to(open_track, face, town), waiting: town.demand }
@@ -189,6 +216,13 @@ pub fn haul_freight(edit shifts: List<Shift>, open_track: [Piece], face: Cliff) 
 
   var earned = 0
   while best_offer(shifts, yards) is some(offer) {
+    invariant only_adds(old shifts, shifts, trip => trip.serves_town(open_track, face))
+    invariant every each in yards {
+      each.route.is_prefix_of(open_track)
+        and each.route.last() is some(piece)
+        and face.is_station(each.town, piece.end())
+    }
+
     edit yard = yards[offer.yard]
     yard.waiting -= offer.train.wagons
     earned += offer.fare
