@@ -139,6 +139,10 @@ pub fn Company.set_supply_share(edit self, number: Int, share: Percent) {
 pub fn Company.play_season(edit self) -> Outcome {
   require @is_trading()
   claim @cash == old @cash + result.earned - result.spent - result.bills
+  claim result.bills == overheads + @shed.sum(assignment => assignment.engine.upkeep)
+  claim @books.freight == old @books.freight + result.earned
+    and @books.track == old @books.track + result.spent
+    and @books.bills == old @books.bills + result.bills
 
   // The crew never spends money that the season's bills need.
   claim if @cash < 0 { result.spent == 0 }
@@ -156,11 +160,22 @@ pub fn Company.play_season(edit self) -> Outcome {
     }
   }
 
+  // All the supplies that the line gained were on trips that used the engines' hours.
+  claim @line.supplies_received() - (old @line).supplies_received()
+    == traffic.carried(result.shifts, :supplies)
+
+  // It earns just the fares of the freight that was carried, and no town sends more than it offers.
+  claim result.earned == traffic.fares(result.shifts)
+  claim every town: cliff.Town {
+    traffic.carried(result.shifts, :freight(town)) <= town.demand
+  }
+
   seasons_before = @seasons_played
   finished_before = @line.finished_count
   bills = @bills()
   budget = @cash - bills
   var shifts = @shed.map(assignment => Shift(assignment, season_after(seasons_before).hours))
+  proof traffic.idle_shifts_carry_nothing(shifts)
 
   var spent = traffic.haul_supplies(edit shifts, edit @line, budget, :reserved)
   earned = traffic.haul_freight(edit shifts, @line.pieces[..finished_before], @face)

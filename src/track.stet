@@ -154,6 +154,11 @@ pub spec fn Line.lies_on(self, face: Cliff) -> Bool {
 // The price of all the pieces that have been begun.
 pub spec fn Line.outlay(self) -> Int { @pieces[..@begun_count()].sum(piece => piece.exact_price()) }
 
+// The wagons of supplies that are in finished track, or waiting at the railhead.
+pub spec fn Line.supplies_received(self) -> Int {
+  @pieces[..@finished_count].sum(piece => piece.supplies()) + @supplies_on_site
+}
+
 // A zigzag can't be had without a spur: two lengths in a row always end two columns further on.
 pub proof fn no_hairpins(line: Line) {
   claim every i in 1..line.pieces.size {
@@ -289,6 +294,7 @@ pub fn Line.unload(edit self, supply_train: Train) {
   require @finished_count < @pieces.size
   require supply_train.wagons <= @supplies_wanted()
   proved require supply_train.route == @finished()
+  claim @supplies_received() == (old self).supplies_received() + supply_train.wagons
 
   @deliveries = proof_only(
     @deliveries + [Delivery { site: supply_train.route.size, wagons: supply_train.wagons }]

@@ -25,26 +25,48 @@ pub type Shift {
 
   claim every trip in @trips { trip.train.engine == @assignment.engine }
 
-// The same engines have the same hours, and all that's new is trips that `is_allowed` accepts.
+// It's the same engine with the same hours, and all that's new is trips that `is_allowed` accepts.
+spec fn Shift.adds_to(self, before: Shift, is_allowed: fn(Trip) -> Bool) -> Bool {
+  @assignment == before.assignment
+    and @hours == before.hours
+    and before.trips.is_prefix_of(@trips)
+    and every t in before.trips.size..@trips.size { is_allowed(@trips[t]) }
+}
+
 spec fn only_adds(before: [Shift], after: [Shift], is_allowed: fn(Trip) -> Bool) -> Bool {
-  after.size == before.size and every s, shift in after {
-    shift.assignment == before[s].assignment
-      and shift.hours == before[s].hours
-      and before[s].trips.is_prefix_of(shift.trips)
-      and every t in before[s].trips.size..shift.trips.size { is_allowed(shift.trips[t]) }
-  }
+  after.size == before.size and every s, shift in after { shift.adds_to(before[s], is_allowed) }
 }
 
 pub spec fn Trip.brings_supplies(self, finished: [Piece]) -> Bool {
   @cargo is :supplies and @train.route.is_prefix_of(finished)
 }
 
-// Its route leaves out none of the track between the harbour and its town.
-pub spec fn Trip.serves_town(self, open_track: [Piece], face: Cliff) -> Bool {
-  @cargo is :freight(town)
-    and @train.route.is_prefix_of(open_track)
-    and @train.route.last() is some(piece)
+// The route leaves out none of the track between the harbour and the town.
+spec fn leads_to(route: [Piece], town: Town, open_track: [Piece], face: Cliff) -> Bool {
+  route.is_prefix_of(open_track)
+    and route.last() is some(piece)
     and face.is_station(town, piece.end())
+}
+
+pub spec fn Trip.serves_town(self, open_track: [Piece], face: Cliff) -> Bool {
+  @cargo is :freight(town) and leads_to(@train.route, town, open_track, face)
+}
+
+spec fn Shift.carried(self, cargo: Cargo) -> Int {
+  @trips.sum(trip => if trip.cargo == cargo { trip.train.wagons } else { 0 })
+}
+
+pub spec fn carried(shifts: [Shift], cargo: Cargo) -> Int {
+  shifts.sum(shift => shift.carried(cargo))
+}
+
+pub spec fn fares(shifts: [Shift]) -> Int {
+  Town.all.sum(town => carried(shifts, :freight(town)) * town.rate)
+}
+
+pub proof fn idle_shifts_carry_nothing(shifts: [Shift]) {
+  require every shift in shifts { shift.trips.is_empty() }
+  claim every cargo: Cargo { carried(shifts, cargo) == 0 }
 }
 
 pub fn Shift.new(assignment: Assignment, hours: Size) -> Shift { Shift { assignment, hours } }
@@ -56,6 +78,10 @@ fn Shift.has_time_for(self, route: [Piece], share: Percent = 100) -> Bool {
 fn Shift.run(edit self, take trip: Trip) {
   proved require @hours_used + trip.train.hours() <= @hours
   proved require trip.train.engine == @assignment.engine
+  claim every cargo: Cargo {
+    @carried(cargo)
+      == (old self).carried(cargo) + if trip.cargo == cargo { trip.train.wagons } else { 0 }
+  }
 
   @hours_used += trip.train.hours()
   @trips.push(trip)
@@ -72,8 +98,42 @@ pub fn payment_due(line: Line) -> Int {
   }
 }
 
+// How many wagons of a cargo the line gained at its railhead.
+spec fn unloaded(cargo: Cargo, before: Line, after: Line) -> Int {
+  if cargo is :supplies { after.supplies_received() - before.supplies_received() } else { 0 }
+}
+
 // Sends trains to the railhead until the plan, the budget or the hours run out. Returns what it
 // spent.
+fn Shift.haul_supplies(edit self, edit line: Line, budget: Int, hours: SupplyHours) -> Int {
+  claim 0 <= result <= max(budget, 0)
+  claim result == line.outlay() - (old line).outlay()
+  claim track.keeps_work(old line, line) and line.pieces == old line.pieces
+  claim @adds_to(old self, trip => trip.brings_supplies(line.finished()))
+  claim every cargo: Cargo {
+    @carried(cargo) == (old self).carried(cargo) + unloaded(cargo, old line, line)
+  }
+
+  share = match hours {
+    :reserved => @assignment.supply_share
+    :remaining => 100
+  }
+
+  var spent = 0
+  while not line.planned().is_empty() and @has_time_for(line.finished(), share) {
+    due = payment_due(line)
+    if due > 0 and spent + due > budget { break }
+    spent += due
+
+    supply_train = Train(@assignment.engine, line.finished(), line.supplies_wanted())
+    line.unload(supply_train)
+    @run(Trip { cargo: :supplies, train: supply_train })
+  }
+
+  spent
+}
+
+// Each engine hauls supplies in turn, from one budget. Returns what they spent.
 pub fn haul_supplies(
   edit shifts: List<Shift>,
   edit line: Line,
@@ -84,23 +144,21 @@ pub fn haul_supplies(
   claim result == line.outlay() - (old line).outlay()
   claim track.keeps_work(old line, line) and line.pieces == old line.pieces
   claim only_adds(old shifts, shifts, trip => trip.brings_supplies(line.finished()))
+  claim every cargo: Cargo {
+    carried(shifts, cargo) == carried(old shifts, cargo) + unloaded(cargo, old line, line)
+  }
 
   var spent = 0
-  for edit shift in shifts {
-    share = match hours {
-      :reserved => shift.assignment.supply_share
-      :remaining => 100
+  for s in 0..shifts.size {
+    invariant 0 <= spent <= max(budget, 0)
+    invariant spent == line.outlay() - (old line).outlay()
+    invariant track.keeps_work(old line, line) and line.pieces == old line.pieces
+    invariant only_adds(old shifts, shifts, trip => trip.brings_supplies(line.finished()))
+    invariant every cargo: Cargo {
+      carried(shifts, cargo) == carried(old shifts, cargo) + unloaded(cargo, old line, line)
     }
 
-    while not line.planned().is_empty() and shift.has_time_for(line.finished(), share) {
-      due = payment_due(line)
-      if due > 0 and spent + due > budget { return spent }
-      spent += due
-
-      supply_train = Train(shift.assignment.engine, line.finished(), line.supplies_wanted())
-      line.unload(supply_train)
-      shift.run(Trip { cargo: :supplies, train: supply_train })
-    }
+    spent += shifts[s].haul_supplies(edit line, budget - spent, hours)
   }
 
   spent
@@ -108,6 +166,19 @@ pub fn haul_supplies(
 
 // The freight that's still waiting in a town.
 data Yard { town: Town, route: List<Piece>, waiting: Size }
+
+spec fn waiting_in(town: Town, yards: [Yard]) -> Int {
+  yards.sum(yard => if yard.town == town { yard.waiting } else { 0 })
+}
+
+fn open_yards(open_track: [Piece], face: Cliff) -> List<Yard> {
+  claim every yard in result { leads_to(yard.route, yard.town, open_track, face) }
+  claim every town: Town { waiting_in(town, result) <= town.demand }
+
+  Town.all.filter_map(town => {
+    Yard { town, route: try track.route_to(open_track, face, town), waiting: town.demand }
+  })
+}
 
 data Offer { shift: Int, yard: Int, train: Train, fare: Int, hours: Int } where hours > 0
 
@@ -209,24 +280,38 @@ fn best_offer(shifts: [Shift], yards: [Yard]) -> Offer? {
 pub fn haul_freight(edit shifts: List<Shift>, open_track: [Piece], face: Cliff) -> Int {
   claim result >= 0
   claim only_adds(old shifts, shifts, trip => trip.serves_town(open_track, face))
+  claim result == fares(shifts) - fares(old shifts)
+  claim carried(shifts, :supplies) == carried(old shifts, :supplies)
+  claim every town: Town {
+    carried(shifts, :freight(town)) - carried(old shifts, :freight(town)) <= town.demand
+  }
 
-  var yards = Town.all.filter_map(town => {
-    Yard { town, route: try track.route_to(open_track, face, town), waiting: town.demand }
-  })
-
+  var yards = open_yards(open_track, face)
   var earned = 0
   while best_offer(shifts, yards) is some(offer) {
     invariant only_adds(old shifts, shifts, trip => trip.serves_town(open_track, face))
-    invariant every each in yards {
-      each.route.is_prefix_of(open_track)
-        and each.route.last() is some(piece)
-        and face.is_station(each.town, piece.end())
+    invariant every each in yards { leads_to(each.route, each.town, open_track, face) }
+    invariant earned == fares(shifts) - fares(old shifts)
+    invariant carried(shifts, :supplies) == carried(old shifts, :supplies)
+    invariant every town: Town {
+      carried(shifts, :freight(town))
+          - carried(old shifts, :freight(town))
+          + waiting_in(town, yards)
+        <= town.demand
     }
 
+    spec before = shifts
+    spec wagons = offer.train.wagons
     edit yard = yards[offer.yard]
     yard.waiting -= offer.train.wagons
     earned += offer.fare
     shifts[offer.shift].run(Trip { cargo: :freight(yard.town), train: offer.train })
+    prove every cargo: Cargo {
+      carried(shifts, cargo) - carried(before, cargo)
+        == if cargo == Cargo.freight(yard.town) { wagons } else { 0 }
+    }
+
+    prove fares(shifts) == fares(before) + wagons * yard.town.rate by { cases yard.town }
   }
 
   earned
