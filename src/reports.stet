@@ -21,22 +21,38 @@ fn date(seasons_played: Size) -> Text {
   "{company.season_after(seasons_played).title} of year {year}"
 }
 
-// Describes the spur, or the run of lengths at one grade, that `pieces` begins with.
-fn first_stretch(pieces: [Piece]) -> Text {
-  first = pieces[0]
-  match first.shape {
-    :spur(columns) => "{columns * track.places_per_column}-place spur at {first.start.label()}"
-    :length(grade) => {
-      count = pieces.find_where(piece => piece.shape != first.shape) else pieces.size
-      "{grade}% grade from {first.start.label()} to {track.end_of(pieces[..count]).label()}"
-    }
+// A stretch is a spur, or a run of lengths at one grade.
+fn describe(stretch: [Piece]) -> Text {
+  start = stretch[0].start.label()
+  match stretch[0].shape {
+    :spur(columns) => "{columns * track.places_per_column}-place spur at {start}"
+    :length(grade) => "{grade}% grade from {start} to {track.end_of(stretch).label()}"
   }
 }
 
-// Returns two cells: the most wagons, and the stretch that allows no more.
-fn limit_cells(engine: Engine, route: [Piece]) -> List<Text> {
+// The most wagons, and the stretch that allows no more. On the quay, the stretch is empty.
+data Blame { wagons: Int, stretch: List<Piece> }
+
+spec fn Blame.is_true_of(self, engine: Engine, route: [Piece]) -> Bool {
+  (every piece in route { train.can_pass(engine, @wagons, piece) })
+    and (every piece in @stretch {
+      route.has(piece) and not train.can_pass(engine, @wagons + 1, piece)
+    })
+    and if @stretch.is_empty() { route.is_empty() and @wagons == engine.pull }
+}
+
+fn blame(engine: Engine, route: [Piece]) -> Blame {
+  claim result.is_true_of(engine, route)
+
   limit = engine.limit_on(route)
-  ["{limit.wagons}", limit.stretch.map(at => first_stretch(route[at..])) else "level quay"]
+  at = limit.stretch else return Blame { wagons: limit.wagons, stretch: [] }
+  onward = route[at..]
+  count = onward.find_where(piece => piece.shape != onward[0].shape) else onward.size
+  Blame { wagons: limit.wagons, stretch: onward[..count] }
+}
+
+fn Blame.cells(self) -> List<Text> {
+  ["{@wagons}", if @stretch.is_empty() { "level quay" } else { describe(@stretch) }]
 }
 
 pub fn status(firm: Company) -> List<Text> {
@@ -54,21 +70,54 @@ fn railhead(line: Line) -> Text {
   "The railhead is at {end.label()}, with {plateau_height - end.height} ft to climb."
 }
 
-fn trips_row(engine_name: Str, trips: [Trip]) -> List<Text> {
+// Each route is the start of any longer one.
+spec fn share_a_line(trips: [Trip]) -> Bool {
+  every a in trips {
+    every b in trips {
+      if a.train.route.size <= b.train.route.size { a.train.route.is_prefix_of(b.train.route) }
+    }
+  }
+}
+
+fn trips_row(number: Int, engine: Engine, trips: [Trip]) -> List<Text> {
+  proved require not trips.is_empty() and share_a_line(trips)
+  proved require every trip in trips {
+    trip.train.engine == engine
+      and trip.cargo == trips[0].cargo
+      and engine.limit_on(trip.train.route) == engine.limit_on(trips[0].train.route)
+  }
+
+  // The limit and the stretch in the last two cells are true of every train in the row.
+  claim result.size == 8 and any named in trips {
+    said = blame(engine, named.train.route)
+    result[6..] == said.cells()
+      and every trip in trips { said.is_true_of(trip.train.engine, trip.train.route) }
+  }
+
   wagons = trips.sum(trip => trip.train.wagons)
   hours = trips.sum(trip => trip.train.hours())
-  Trip { cargo, train: first } = trips[0]
-  (load, earned): (Text, Text) = match cargo {
+  (load, earned): (Text, Text) = match trips[0].cargo {
     :supplies => ("supplies", "")
     :freight(town) => (town.title, pounds(wagons * town.rate))
   }
 
-  cells: List<Text> = [engine_name, load, "{trips.size}", "{wagons}", "{hours}", earned]
-  cells + limit_cells(first.engine, first.route)
+  // A grade can grow during the season, so this names just the part that all of the trains used.
+  shortest = trips.min_by(trip => trip.train.route.size) else panic("a row has a train")
+  cells: List<Text> = [
+    "{number} {engine.title}",
+    load,
+    "{trips.size}",
+    "{wagons}",
+    "{hours}",
+    earned,
+  ]
+  cells + blame(engine, shortest.train.route).cells()
 }
 
 // Trains share a row if they have the same engine, cargo and limit.
 fn trains_table(outcome: Outcome) -> List<Text> {
+  proved require every shift in outcome.shifts { share_a_line(shift.trips) }
+
   var rows: List<List<Text>> = [
     ["Engine", "Cargo", "Trains", "Wagons", "Hours", "Earned", "Limit", "Set by the"],
   ]
@@ -76,7 +125,7 @@ fn trains_table(outcome: Outcome) -> List<Text> {
   for i, shift in outcome.shifts {
     engine = shift.assignment.engine
     for _, trips in shift.trips.group_by(trip => (trip.cargo, engine.limit_on(trip.train.route))) {
-      rows.push(trips_row("{i + 1} {engine.title}", trips))
+      rows.push(trips_row(i + 1, engine, trips))
     }
   }
 
@@ -124,6 +173,10 @@ fn work_done(firm: Company, outcome: Outcome) -> Text? {
 
 // `firm` is the company as the season left it.
 pub fn season(firm: Company, outcome: Outcome) -> List<Text> {
+  proved require every shift in outcome.shifts {
+    every trip in shift.trips { trip.train.route.is_prefix_of(firm.line.pieces) }
+  }
+
   var lines: List<Text> = ["== {date(outcome.seasons_before)} =="]
   lines += trains_table(outcome)
   if work_done(firm, outcome) is some(text) { lines.push(text) }
@@ -167,7 +220,7 @@ pub fn limits(face: cliff.Cliff, pieces: [Piece]) -> List<Text> {
         ["", ""]
       }
 
-      rows.push(heading + [engine.title] + limit_cells(engine, route))
+      rows.push(heading + [engine.title] + blame(engine, route).cells())
     }
   }
 
@@ -187,7 +240,7 @@ pub fn stretches(pieces: [Piece]) -> List<Text> {
   for stretch in pieces.chunks_by(piece => piece.shape) {
     price = stretch.sum(piece => piece.price())
     supplies = stretch.sum(piece => piece.supplies())
-    rows.push([first_stretch(stretch), pounds(price), "{supplies} wagons", works(stretch)])
+    rows.push([describe(stretch), pounds(price), "{supplies} wagons", works(stretch)])
   }
 
   tabulate(rows, "LRRL")

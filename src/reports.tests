@@ -4,8 +4,8 @@ expect pounds(-1200) == "-£1,200"
 
 test "a limit names the whole run of its grade, or its spur" {
   route = planned_line([:lengths(2, 2), :lengths(2, 4), :spur(2), :lengths(2, 3)]).pieces
-  expect limit_cells(:tank, route) == ["5", "4% grade from D 40 ft to F 120 ft"]
-  expect limit_cells(:mogul, route) == ["8", "10-place spur at F 120 ft"]
+  expect blame(:tank, route).cells() == ["5", "4% grade from D 40 ft to F 120 ft"]
+  expect blame(:mogul, route).cells() == ["8", "10-place spur at F 120 ft"]
 }
 
 test "a season's report shows progress, earnings, and what limited each train" {

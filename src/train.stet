@@ -43,6 +43,15 @@ pub fn Engine.limit_on(self, route: [Piece]) -> Limit {
   claim (result.stretch is none) == route.is_empty()
   claim if result.stretch is some(at) {
     0 <= at < route.size and not can_pass(self, result.wagons + 1, route[at])
+  } else {
+    result.wagons == @pull
+  }
+
+  // Of several that allow equally few wagons, it's the one nearest the harbour.
+  claim if result.stretch is some(at) {
+    every i, piece in route {
+      if i < at { can_pass(self, result.wagons + 1, piece) }
+    }
   }
 
   at = route.find_min_by(piece => @wagons_over(piece.shape))
@@ -74,6 +83,12 @@ pub fn Train.new(engine: Engine, route: [Piece], waiting: Size) -> Train {
   claim result.wagons == min(waiting, engine.limit_on(route).wagons)
 
   Train { engine, route, wagons: min(waiting, engine.limit_on(route).wagons) }
+}
+
+// Building on can never ease a limit, so a cheap zigzag limits trains for the rest of the game.
+pub proof fn limits_are_for_good(engine: Engine, route: [Piece], longer: [Piece]) {
+  require route.is_prefix_of(longer)
+  claim engine.limit_on(longer).wagons <= engine.limit_on(route).wagons
 }
 
 pub fn Train.hours(self) -> Int { round_trip_hours(@route) }
