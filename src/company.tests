@@ -1,5 +1,5 @@
 import ./cliff { Town }
-import ./fixtures { sawmill_company }
+import ./fixtures { plan_to_plateau, sawmill_company }
 import ./track { Grade, SpurColumns }
 
 test "a survey is paid for once" {
@@ -51,25 +51,6 @@ test "a line that pays its way but stops short loses the concession" {
   var firm = sawmill_company()
   while firm.ending() is none { _ = firm.play_season() }
   expect firm.ending() == :unfinished and firm.seasons_played == concession_seasons
-}
-
-// Plans a whole line, which joins each town that it can reach in a straight run.
-fn plan_to_plateau(edit firm: Company, grade: Grade, columns: SpurColumns) {
-  for slope in 2..=cliff.slope_count { firm.survey(slope) }
-  while firm.line.tip().height < cliff.plateau_height {
-    tip = firm.line.tip()
-    var next_grade = min(max(grade, 1), (cliff.plateau_height - tip.height) / 10)
-    if firm.face.platforms.first_where(platform => platform.spot.height > tip.height)
-        is some(next) {
-      next_grade = firm.line.grades_to(next.spot)[0] catch _ { next_grade }
-    }
-
-    if 0 <= tip.column + (columns + 1) * firm.line.heading().step < cliff.column_count {
-      firm.extend(:lay(1, next_grade))
-    } else {
-      firm.extend(:spur(columns))
-    }
-  }
 }
 
 // Checks a season against its trains' waybills, as an auditor would.

@@ -40,3 +40,22 @@ pub fn sawmill_company() -> Company {
   for grade in [3, 2, 2, 2, 2, 2, 2] { firm.extend(:lay(1, grade)) }
   firm
 }
+
+// Plans a whole line, which joins each town that it can reach in a straight run.
+pub fn plan_to_plateau(edit firm: Company, grade: Grade, columns: SpurColumns) {
+  for slope in 2..=cliff.slope_count { firm.survey(slope) }
+  while firm.line.tip().height < cliff.plateau_height {
+    tip = firm.line.tip()
+    var next_grade = min(max(grade, 1), (cliff.plateau_height - tip.height) / 10)
+    if firm.face.platforms.first_where(platform => platform.spot.height > tip.height)
+        is some(next) {
+      next_grade = firm.line.grades_to(next.spot)[0] catch _ { next_grade }
+    }
+
+    if 0 <= tip.column + (columns + 1) * firm.line.heading().step < cliff.column_count {
+      firm.extend(:lay(1, next_grade))
+    } else {
+      firm.extend(:spur(columns))
+    }
+  }
+}
