@@ -1,5 +1,6 @@
-import ./cliff { Town }
+import ./cliff { Spot, Town }
 import ./fixtures { plan_to_plateau, sawmill_company }
+import ./model
 import ./track { Grade, SpurColumns }
 
 test "a survey is paid for once" {
@@ -92,7 +93,52 @@ fn audit(before: Company, after: Company, outcome: Outcome) {
   expect after.cash == before.cash + fares - works - overheads - upkeep
 }
 
-test "every season of a whole game passes an audit" (
+fn compare_with_model(before: Company, after: Company, outcome: Outcome) {
+  var waybills = List<model.Waybill>()
+  for engine, shift in outcome.shifts {
+    for traffic.Trip { cargo, train: ran } in shift.trips {
+      waybills.push(model.Waybill { engine, cargo, distance: ran.route.size, wagons: ran.wagons })
+    }
+  }
+
+  expected = model.next_season(before)
+  expect waybills == expected.waybills.sorted_by(bill => bill.engine)
+  expect after.cash == expected.cash
+  expect after.line.finished_count == expected.finished_count
+  expect after.line.supplies_on_site == expected.supplies_on_site
+}
+
+fn play_checked_season(edit firm: Company) {
+  before = copy firm
+  outcome = firm.play_season()
+  audit(before, firm, outcome)
+  compare_with_model(before, firm, outcome)
+}
+
+test "three engines that share all four towns run the model's trains, and win" {
+  var firm = Company(1)
+  for slope in [2, 3, 4, 5, 6, 7, 8, 11, 12] { firm.survey(slope) }
+  extensions: List<Extension> = [
+    :to_town(:sawmill),
+    :to_spot(Spot { column: 15, height: 380 }),
+    :spur(3),
+    :to_town(:quarry),
+    :to_spot(Spot { column: 4, height: 770 }),
+    :spur(2),
+    :to_town(:mine),
+    :to_spot(Spot { column: 16, height: 1200 }),
+  ]
+
+  for extension in extensions { firm.extend(extension) }
+  for _ in 0..9 { play_checked_season(edit firm) }
+  firm.buy(:mogul)
+  for _ in 0..6 { play_checked_season(edit firm) }
+  firm.buy(:mallet)
+  while firm.is_trading() { play_checked_season(edit firm) }
+  expect firm.ending() == :completed
+}
+
+test "every season of a whole game passes an audit, and runs the model's trains" (
   number: Int,
   grade: Grade,
   columns: SpurColumns,
@@ -103,9 +149,5 @@ test "every season of a whole game passes an audit" (
   plan_to_plateau(edit firm, grade, columns)
   firm.buy(second_engine)
   firm.set_supply_share(2, share)
-  while firm.is_trading() {
-    before = copy firm
-    outcome = firm.play_season()
-    audit(before, firm, outcome)
-  }
+  while firm.is_trading() { play_checked_season(edit firm) }
 }

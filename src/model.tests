@@ -1,7 +1,9 @@
 // A slow, plain version of the rules, for the game to be compared with. It has its own numbers and
 // calls none of the game's logic, so that one slip can't change both.
 import ./cliff { Cliff, Town }
+import ./company { Company }
 import ./track { Piece }
+import ./traffic { Cargo }
 import ./train { Engine }
 
 table pull(engine: Engine) -> Int {
@@ -88,4 +90,110 @@ pub fn limit(engine: Engine, route: [Piece]) -> Text {
     :length(grade) => "{wagons} {grade}% grade from {start} to {end_label(route[..to])}"
     :spur(columns) => "{wagons} {5 * columns}-place spur at {start}"
   }
+}
+
+table demand(town: Town) -> Int {
+  :plateau => 180
+  else     => 16
+}
+
+table upkeep(engine: Engine) -> Int {
+  :tank   => 30
+  :mogul  => 50
+  :mallet => 90
+}
+
+table price_and_supplies(ground: cliff.Ground) -> (Int, Int) {
+  :meadow => (20, 10)
+  :scree  => (40, 16)
+  :ravine => (100, 30)
+  :crag   => (160, 24)
+}
+
+// One trip, by an engine's position in the shed, over the first `distance` pieces.
+pub data Waybill { engine: Int, cargo: Cargo, distance: Int, wagons: Int }
+
+pub data Season {
+  firm: Company,  // As it was when the season began.
+  cash: Int,
+  finished_count: Int,
+  supplies_on_site: Int,
+  waybills: List<Waybill> = [],
+}
+
+fn Season.route(self, distance: Int) -> [Piece] { @firm.line.pieces[..distance] }
+
+fn Season.has_time(self, engine: Int, distance: Int, share: Int) -> Bool {
+  used = @waybills.filter(bill => bill.engine == engine).sum(bill => hours(@route(bill.distance)))
+  100 * (used + hours(@route(distance))) <= share * [200, 240, 200, 120][@firm.seasons_played % 4]
+}
+
+// Returns whether a train ran.
+fn Season.send_supplies(edit self, engine: Int, share: Int) -> Bool {
+  distance = @finished_count
+  piece = @firm.line.pieces.get(distance) else return false
+  if not @has_time(engine, distance, share) { return false }
+
+  var price = 0, wanted = -@supplies_on_site
+  for i, ground in piece.grounds {
+    price += (i + 1) * price_and_supplies(ground).0
+    wanted += price_and_supplies(ground).1
+  }
+
+  if @supplies_on_site == 0 {
+    if price > @cash { return false }
+    @cash -= price
+  }
+
+  wagons = min(wanted, most_wagons(@firm.shed[engine].engine, @route(distance)))
+  @waybills.push(Waybill { engine, cargo: :supplies, distance, wagons })
+  @supplies_on_site += wagons
+  if wagons == wanted {
+    @supplies_on_site = 0
+    @finished_count += 1
+  }
+
+  true
+}
+
+// Returns whether a train ran.
+fn Season.send_freight(edit self) -> Bool {
+  var choices = List<(Waybill, Int)>()
+  for engine, assignment in @firm.shed {
+    for town in Town.all {
+      distance = distance_to(town, @route(@firm.line.finished_count), @firm.face) else continue
+      cargo = Cargo.freight(town)
+      left = demand(town) - @waybills.filter(bill => bill.cargo == cargo).sum(bill => bill.wagons)
+      wagons = min(left, most_wagons(assignment.engine, @route(distance)))
+      if wagons > 0 and @has_time(engine, distance, share: 100) {
+        choices.push((Waybill { engine, cargo, distance, wagons }, wagons * rate(town)))
+      }
+    }
+  }
+
+  (best, earned) = choices.max_by(((bill, fare)) => F64(fare) / F64(hours(@route(bill.distance))))
+    else return false
+  @waybills.push(best)
+  @cash += earned
+  true
+}
+
+pub fn next_season(firm: Company) -> Season {
+  var season = Season {
+    firm,
+    cash: firm.cash - 120 - firm.shed.sum(assignment => upkeep(assignment.engine)),
+    finished_count: firm.line.finished_count,
+    supplies_on_site: firm.line.supplies_on_site,
+  }
+
+  for engine, assignment in firm.shed {
+    while season.send_supplies(engine, assignment.supply_share) {}
+  }
+
+  while season.send_freight() {}
+  for engine in 0..firm.shed.size {
+    while season.send_supplies(engine, share: 100) {}
+  }
+
+  season
 }
