@@ -78,12 +78,21 @@ pub fn Company.has_reached_plateau(self) -> Bool {
 pub fn Company.is_trading(self) -> Bool { @cash >= 0 and @seasons_played < concession_seasons }
 
 pub fn Company.ending(self) -> Ending? {
+  claim (result is none) == (@cash >= 0 and @seasons_played < concession_seasons)
+  claim (result is some(:bankrupt)) == (@cash < 0)
+
+  // Only finished track wins the game, however far the plan goes.
+  claim if result is some(:completed | :unfinished) {
+    (result is some(:completed)) == (track.end_of(@line.finished()).height == cliff.plateau_height)
+  }
+
   if @is_trading() { return none }
   if @cash < 0 { :bankrupt } else if @has_reached_plateau() { :completed } else { :unfinished }
 }
 
 pub fn Company.survey(edit self, slope: Slope) {
   claim fails == ((old @face).is_surveyed(slope) or old @cash < survey_price)
+  claim @books == Books { ..old @books, surveys: @books.surveys }
   claim if succeeds {
     @face.is_surveyed(slope) and @cash == old @cash - survey_price
   }
@@ -101,6 +110,7 @@ pub fn Company.unplan(edit self, count: Size) { @line.unplan(count) }
 
 pub fn Company.buy(edit self, engine: Engine) {
   claim fails == ((old @shed).size == shed_size or old @cash < engine.price)
+  claim @books == Books { ..old @books, engines: @books.engines }
   claim if succeeds {
     @shed == old @shed + [Assignment { engine }] and @cash == old @cash - engine.price
   }
@@ -120,6 +130,7 @@ fn Company.shed_index(self, number: Int) -> Size {
 
 pub fn Company.sell(edit self, number: Int) -> Engine {
   claim succeeds == (1 <= number <= (old @shed).size)
+  claim @books == Books { ..old @books, engines: @books.engines }
   claim if succeeds {
     result == (old @shed)[number - 1].engine
       and @shed == (old @shed).without(number - 1)

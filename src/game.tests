@@ -170,3 +170,16 @@ test "every limit that a whole game prints is the one that the model finds" (
     expect table_rows(play(edit firm, "next"), "Set by the") == trains
   }
 }
+
+test "the books show each pound under its own heading" {
+  books = """
+      Investors' capital  £2,000
+      Freight               £144
+      Surveys               -£40
+      Track                -£140
+      Engines              -£200
+      Bills                -£300
+      Cash                £1,464
+    """
+  expect last_reply("survey 2; to sawmill; buy mogul; sell 2; next; next; report").contains(books)
+}
