@@ -183,3 +183,41 @@ test "the books show each pound under its own heading" {
     """
   expect last_reply("survey 2; to sawmill; buy mogul; sell 2; next; next; report").contains(books)
 }
+
+test "planning counts the track that's already there" {
+  expect last_reply("lay 2 2; spur 1; lay 1 1").ends_with("to there: Tank 4, Mogul 3, Mallet 1.")
+}
+
+test "a town that the railhead has already passed brings no warning" {
+  expect last_reply("lay 4 4; plan").contains("Warning")
+  expect not last_reply("lay 4 4; next; plan").contains("Warning")
+}
+
+test "planned track doesn't count as progress" {
+  reply = last_reply("survey 2; to sawmill; sell 1; next")
+  expect reply.contains("finished 0 pieces of track. The next is waiting for 10 wagons")
+  expect reply.ends_with("The railhead is at B 0 ft, with 1200 ft to climb.")
+  expect not reply.contains("Sawmill")
+}
+
+test "a report says when the crew is waiting for money" {
+  waste = "buy mallet; sell 2; ".repeat(3)
+  expect last_reply("lay 1 0; next; {waste}survey 2; to M 0; next")
+    .contains("finished 9 pieces of track. The next is waiting for £160.")
+}
+
+// This leaves a piece half supplied, and time for only one train to the sawmill.
+const busy_summer = "survey 2; to sawmill; next; survey 3; lay 11 1; supply 95; next"
+
+test "a report counts the freight that supplies crowded out" {
+  expect last_reply(busy_summer).contains("Turned away at the Sawmill: 9 wagons, worth £81.")
+}
+
+test "`undo all` drops the whole plan, apart from a piece that the crew has begun" {
+  expect last_reply("lay 3 2; undo all")
+    == "Nothing is planned. The line ends at B 0 ft, heading east."
+  expect last_reply("{busy_summer}; undo all") == """
+    The plan ends at O 210 ft, heading east. It needs £0 and 9 wagons of supplies.
+    The crew has begun that piece, so it stays.
+    """
+}
