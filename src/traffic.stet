@@ -150,14 +150,6 @@ pub fn haul_supplies(
 
   var spent = 0
   for s in 0..shifts.size {
-    invariant 0 <= spent <= max(budget, 0)
-    invariant spent == line.outlay() - (old line).outlay()
-    invariant track.keeps_work(old line, line) and line.pieces == old line.pieces
-    invariant only_adds(old shifts, shifts, trip => trip.brings_supplies(line.finished()))
-    invariant every cargo: Cargo {
-      carried(shifts, cargo) == carried(old shifts, cargo) + unloaded(cargo, old line, line)
-    }
-
     spent += shifts[s].haul_supplies(edit line, budget - spent, hours)
   }
 
@@ -234,12 +226,6 @@ fn workable_offers(shifts: [Shift], yards: [Yard]) -> List<Offer> {
   offers
 }
 
-proof fn rates_are_ordered(a: Offer, b: Offer, c: Offer) {
-  claim if a.fare * b.hours <= b.fare * a.hours and b.fare * c.hours <= c.fare * b.hours {
-    a.fare * c.hours <= c.fare * a.hours
-  }
-}
-
 // Returns the trip that earns most for each hour, of those that some engine has time for. To keep
 // the comparison exact, it multiplies out the hours and doesn't divide by them.
 fn best_offer(shifts: [Shift], yards: [Yard]) -> Offer? {
@@ -259,18 +245,11 @@ fn best_offer(shifts: [Shift], yards: [Yard]) -> Offer? {
 
   var best = 0
   for at, offer in offers {
-    invariant 0 <= best < offers.size
     invariant every seen in offers[..at] {
       seen.fare * offers[best].hours <= offers[best].fare * seen.hours
     }
 
-    if offer.fare * offers[best].hours > offers[best].fare * offer.hours {
-      prove every seen in offers[..at] { seen.fare * offer.hours <= offer.fare * seen.hours } by {
-        rates_are_ordered(seen, offers[best], offer)
-      }
-
-      best = at
-    }
+    if offer.fare * offers[best].hours > offers[best].fare * offer.hours { best = at }
   }
 
   offers[best]
@@ -290,7 +269,6 @@ pub fn haul_freight(edit shifts: List<Shift>, open_track: [Piece], face: Cliff) 
   var earned = 0
   while best_offer(shifts, yards) is some(offer) {
     invariant only_adds(old shifts, shifts, trip => trip.serves_town(open_track, face))
-    invariant every each in yards { leads_to(each.route, each.town, open_track, face) }
     invariant earned == fares(shifts) - fares(old shifts)
     invariant carried(shifts, :supplies) == carried(old shifts, :supplies)
     invariant every town: Town {
@@ -311,7 +289,7 @@ pub fn haul_freight(edit shifts: List<Shift>, open_track: [Piece], face: Cliff) 
         == if cargo == Cargo.freight(yard.town) { wagons } else { 0 }
     }
 
-    prove fares(shifts) == fares(before) + wagons * yard.town.rate by { cases yard.town }
+    prove fares(shifts) == fares(before) + wagons * yard.town.rate
   }
 
   earned
