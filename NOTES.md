@@ -11,7 +11,8 @@ SPEC.md is a short brief, so these were decided here.
   needs. A pile that moved up with the crew would reach the far end without being hauled there.
 
 ## Rules that must always hold
-1. No train is longer, with its engine, than the shortest spur that it reverses on.
+1. No train is longer, with its engine, than the shortest spur that it reverses on, and the line
+   turns back only on a spur.
 2. No train is heavier than its engine can pull up the steepest grade that it uses.
 3. Track joins other track, a town or the plateau only at exactly the same height.
 4. The crew builds only with supplies that trains have hauled to the railhead, over finished track.
@@ -31,9 +32,11 @@ The game's `rules` and `engines` commands give the prices and the main rules. Th
 - The crew begins no piece with money that the season's bills need.
 - A town sends freight from the season after it's joined.
 - The freight trip that earns most for each hour is run first, by whichever engine does it best.
+  A tie goes to the first engine in the shed, and then to the lowest town.
 - An engine works 200 hours in spring and autumn, 240 in summer and 120 in winter. A round trip takes
   4 hours, plus 1 for every two lengths, 1 for every 60 ft and 2 for each spur, each rounded up.
 - If several stretches allow equally few wagons, a report names the one nearest the harbour.
+- If a grade grows during a season, its row in the report names the part that all its trains used.
 - The shed holds three engines. They sell for half their price, and don't count toward the score.
 - A command that's refused changes nothing.
 - `next COUNT` stops early if the money is about to run out, or the plan ends short of the plateau

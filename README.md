@@ -40,17 +40,44 @@ stretch that limited each train:
 ```
 
 ## What's proved
-- Every train fits each spur on its route, and its engine can pull it up each grade.
-- The piece that's found to limit a train is on its route, and one more wagon couldn't pass it.
-- Each piece of track starts exactly where the last one ends, and a route to a town or the plateau
-  ends at exactly its height.
-- All the supplies in a finished piece were hauled to that piece, over finished track.
-- Planning, dropping plans and unloading supplies never change a line's finished track.
-- The trips in an engine's shift, for supplies and freight together, fit in the shift's hours.
-- The cash always agrees with the books, and nothing is spent on track in a season that ends in debt.
+**Trains.** Every train fits each spur on its route, and its engine can pull it up each grade. Each
+of a season's trains runs from the harbour over finished track, and skips none of it. Freight runs to
+its own town, on track that was finished before the season began.
+
+**Track.** Each piece starts exactly where the last one ends, and the line turns back only on a spur.
+It never goes down, and a route to a town or the plateau ends at exactly its height. Each piece is
+on surveyed ground, and records the ground that's really there. No command changes or takes up a
+piece that's finished or begun.
+
+**Supplies and hours.** All the supplies in a finished piece were hauled to that piece, over finished
+track, and the line gains just as many wagons as the season's supply trains carried. An engine's
+trips, for supplies and freight together, fit in the season's hours. Of the freight that's found to
+be waiting, the trip that's chosen earns most for each hour. That all of it is found is only tested.
+
+**Money.** The cash always agrees with the books. Each piece that's begun is paid for once, at the
+price of its ground, and no other piece is. Surveys, engines and bills cost their set prices. Freight
+earns just its fares, and no town sends more than it offers. Nothing is spent on track in a season
+that ends in debt. A game is won just when the concession ends with no debt and with finished track
+at the plateau.
+
+**Limits.** The limit that's found for an engine on a route gets past all of that route. All of the
+stretch that's blamed is on the route, and one more wagon couldn't pass it. In a season's report,
+that's true of every train in the row. The proof stops at the row's cells, before they're laid out,
+and doesn't check their wording. Which routes `report` and `plan` describe is only tested.
+
+**Commands.** A command that's understood but refused changes nothing.
+
+The proofs take the game's tables of prices, engines and seasons as they are, along with its sums for
+a trip's hours and a piece's supplies. They don't show that the game never crashes.
 
 ## What's only tested
-Generated games are audited each season, to see that freight runs only on finished track to its own
-town, that each engine gets the season's hours, and that the right amounts go in the books. Example
-tests cover where a piece ends, what it costs and needs, and how long a trip takes, as well as the
-map, the wording of the reports, the commands and the endings.
+Whole games are compared each season with a plain model, src/model.tests, which has its own numbers.
+That covers those tables and sums, and which trains run: full ones, in the right order, within each
+engine's share for supplies, and for as long as the hours and the money last. It also covers the
+tables of trains that `report`, `plan`, `forecast` and `next` print.
+
+Example tests cover the map, the rest of the reports, the warnings, how commands are read, and that
+track which can be laid is accepted. Generated commands look for crashes.
+
+## What's checked as it runs
+No season is played after the game has ended, and no train unloads more than its piece still needs.
