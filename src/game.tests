@@ -18,8 +18,17 @@ fn last_reply(script: Str) -> Text {
 
 test "the opening that the welcome suggests joins the sawmill on every cliff" (number: Int) {
   var firm = Company(number)
+  _ = play(edit firm, "survey 2; to sawmill")
+  seasons = if model.next_season(firm).finished_count == firm.line.pieces.size { 1 } else { 2 }
+  expect play(edit firm, "next 2").lines.any(line => line.contains("reached the Sawmill"))
+  expect firm.seasons_played == seasons
+}
+
+test "on a rare cliff, the way to the sawmill needs more supplies than one spring can haul" {
+  var firm = Company(-10160347177)
   expect play(edit firm, "survey 2; to sawmill; next").lines
-    .any(line => line.contains("reached the Sawmill"))
+    .has("The crew finished 7 pieces of track. The next is waiting for 3 wagons of supplies.")
+  expect play(edit firm, "next").lines.any(line => line.contains("reached the Sawmill"))
 }
 
 test "a command that's refused partway plans nothing" {
