@@ -72,6 +72,16 @@ test "a purchase that would leave the bills unpaid brings a warning" {
   expect last_reply("buy mallet; buy mallet; survey 2; survey 3").contains(ruin_warning)
 }
 
+// The script starts from a plan that ends at T 1080 ft, heading west, with every slope surveyed.
+fn last_reply_near_the_top(script: Str) -> Text {
+  surveys = List.filled_by(cliff.slope_count, i => "survey {i + 1}").join("; ")
+  last_reply("{surveys}; lay 18 6; spur 1; {script}")
+}
+
+test "`to` meets the plateau in the column that's asked for, even by a climb of under 1%" {
+  expect last_reply_near_the_top("lay 2 4; to K 1200").contains("The plan ends at K 1200 ft")
+}
+
 expect last_reply("to plateau") == "Choose where to meet the plateau, as in `to K 1200`."
 
 test "no run of commands crashes the game, or disturbs finished track" (orders: List<Command>) {
