@@ -1,4 +1,4 @@
-import ./fixtures { finish_pieces, planned_line, send_supply_train, surveyed_cliff }
+import ./fixtures { Leg, finish_pieces, planned_line, send_supply_train, surveyed_cliff }
 
 test "a switchback turns the line back above itself" {
   line = planned_line([:lengths(5, 3), :spur(2), :lengths(2, 4)])
@@ -21,7 +21,7 @@ test "track that can't be laid is refused" {
 }
 
 test "the west edge, like the east, takes a spur but no length" {
-  westward: List<fixtures.Leg> = [:lengths(2, 1), :spur(1), :lengths(2, 1)]
+  westward: List<Leg> = [:lengths(2, 1), :spur(1), :lengths(2, 1)]
   expect planned_line(westward + [:lengths(1, 1)]) fails :off_the_face
   expect planned_line(westward + [:spur(2)]) fails :off_the_face
   expect planned_line(westward + [:spur(1), :lengths(1, 1)]).tip() == Spot { column: 2, height: 50 }
@@ -98,5 +98,59 @@ test "whatever has been laid, the line can still be taken to the plateau" (shape
 
   while line.tip().height < plateau_height {
     line.plan_length(face, 1) catch :off_the_face { line.plan_spur(face, 1) }
+  }
+}
+
+// Lines that end near the harbour, near the plateau or on it, with or without a spur.
+fn each_line() -> Line {
+  var legs: List<Leg> = if each(false, true) { [:lengths(18, 6), :spur(1)] } else { [] }
+  legs += [:lengths(1, each(1, 6)), :lengths(1, each(0..=6))]
+  var line = planned_line(legs)
+  if each(false, true) and line.tip().height < plateau_height {
+    line.plan_spur(surveyed_cliff(), 1)
+  }
+
+  line
+}
+
+// Tries every run of lengths that leads straight on. For each spot where one can end, it returns
+// the least that the run's steepest grade can be.
+fn gentlest_climbs(line: Line) -> Map<Spot, Int> {
+  var climbs = Map<Spot, Int>()
+  var ends: List<(Int, Int)> = [(line.tip().height, 0)]
+  var column = line.tip().column + line.heading().step
+  var least_grade = if line.pieces.last()?.shape is some(:spur(_)) { 1 } else { 0 }
+  while 1 <= column <= 19 {
+    var steepest_to = Map<Int, Int>()
+    for (height, steepest) in ends {
+      for grade in least_grade..=6 {
+        if height == 1200 or height + 10 * grade > 1200 { break }
+        edit best = steepest_to.get_or_insert(height + 10 * grade, 6)
+        best = min(best, max(steepest, grade))
+      }
+    }
+
+    ends = steepest_to.map((height, steepest) => (height, steepest))
+    for (height, steepest) in ends { climbs[Spot { column, height }] = steepest }
+    column += line.heading().step
+    least_grade = 0
+  }
+
+  climbs
+}
+
+test "aiming reaches just the spots that lengths can, and by the gentlest climb" {
+  face = surveyed_cliff()
+  line = each_line()
+  climbs = gentlest_climbs(line)
+  for column in 0..column_count {
+    for height in line.tip().height - 10..=plateau_height + 10 by 10 {
+      target = Spot { column, height }
+      var aimed = copy line
+      aimed.extend(face, :to_spot(target)) catch _ {}
+      steepest = aimed.pieces[line.pieces.size..].map(piece => piece.rise() / 10).max()
+      expect steepest == climbs.get(target)
+      expect steepest is none or aimed.tip() == target
+    }
   }
 }
