@@ -26,6 +26,7 @@ The game's `rules` and `engines` commands give the prices and the main rules. Th
 
 - The line is one chain that never goes down, has no branches, and ends where it meets the plateau.
 - Columns A and U take only spurs, so there's always room to reverse. The line climbs out of a spur.
+- `to` puts its steeper lengths first, except that the last length to the plateau always climbs.
 - A spur that crosses a town doesn't join it.
 - A spur at the railhead already limits supply trains, since they reverse on it to reach the work.
 - A piece is paid for when its first supplies are sent, and can't be dropped after that.

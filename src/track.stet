@@ -250,7 +250,17 @@ pub fn Line.grades_to(self, target: Spot) -> List<Grade> {
 
   percent = rise / feet_per_percent
   if percent > lengths * max_grade { fail Refusal.too_steep }
-  List.filled_by(lengths, i => Grade(percent / lengths + if i < percent % lengths { 1 } else { 0 }))
+  var grades = List.filled_by(
+    lengths,
+    i => Grade(percent / lengths + if i < percent % lengths { 1 } else { 0 }),
+  )
+
+  // The line ends where it meets the plateau, so it can't get there early and run on level.
+  if target.height == plateau_height and 0 < percent < lengths {
+    grades.swap(percent - 1, lengths - 1)
+  }
+
+  grades
 }
 
 fn Line.aim(edit self, face: Cliff, target: Spot) {
