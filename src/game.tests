@@ -82,6 +82,15 @@ test "`to` meets the plateau in the column that's asked for, even by a climb of 
   expect last_reply_near_the_top("lay 2 4; to K 1200").contains("The plan ends at K 1200 ft")
 }
 
+test "a command that overshoots the plateau is told by how much" {
+  expect last_reply_near_the_top(each("to K 1530", "lay 9 5"))
+    == "That would overshoot the plateau by 330 ft. Heights have to match."
+}
+
+test "a command that runs off the face doesn't ask for surveys first" {
+  expect last_reply("lay 19 0").starts_with("That runs off the cliff face.")
+}
+
 expect last_reply("to plateau") == "Choose where to meet the plateau, as in `to K 1200`."
 
 test "no run of commands crashes the game, or disturbs finished track" (orders: List<Command>) {
