@@ -154,3 +154,28 @@ test "aiming reaches just the spots that lengths can, and by the gentlest climb"
     }
   }
 }
+
+fn refusal_of(take line: Line, face: Cliff, extension: Extension) -> Refusal? {
+  line.extend(face, extension) catch refusal { return refusal }
+  none
+}
+
+test "a refusal gives the whole overshoot, and asks for a survey only if nothing else is wrong" {
+  surveyed = surveyed_cliff()
+  unsurveyed = Cliff(1)
+  line = each_line()
+  for count in 1..=column_count {
+    for grade in 0..=max_grade {
+      end = Spot {
+        column: line.tip().column + count * line.heading().step,
+        height: line.tip().height + count * grade * 10,
+      }
+
+      for extension in [Extension.lay(count, grade), :to_spot(end)] {
+        refusal = refusal_of(line, surveyed, extension) else continue
+        if refusal is :above_plateau(excess) { expect excess == end.height - 1200 }
+        expect refusal_of(line, unsurveyed, extension) == refusal
+      }
+    }
+  }
+}
