@@ -189,8 +189,23 @@ fn surveyed_ground(face: Cliff, spot: Spot) -> Ground {
     else fail Refusal.unsurveyed(spot.slope() else panic("the plateau needs no survey"))
 }
 
-// The outermost columns are kept for spurs, so that the line always has room to reverse.
-fn is_open_to_lengths(column: Int) -> Bool { 1 <= column < column_count - 1 }
+// Where the line would end, after this many more lengths.
+fn Line.tip_after(self, count: Size, grade: Grade) -> Spot {
+  Spot {
+    column: @tip().column + count * @heading().step,
+    height: @tip().height + count * grade * feet_per_percent,
+  }
+}
+
+// A run of lengths is checked by its far end before any is planned, so that a refusal is true of
+// all of it, and nobody pays to survey for a run that can't be laid.
+fn Line.check_far_end(self, end: Spot) {
+  if @tip().height == plateau_height { fail Refusal.already_at_plateau }
+
+  // The outermost columns are kept for spurs, so that the line always has room to reverse.
+  if not (1 <= end.column < column_count - 1) { fail Refusal.off_the_face }
+  if end.height > plateau_height { fail Refusal.above_plateau(end.height - plateau_height) }
+}
 
 spec fn adds_piece(before: [Piece], after: [Piece], shape: Shape, face: Cliff) -> Bool {
   after.last() is some(piece)
@@ -204,14 +219,8 @@ pub fn Line.plan_length(edit self, face: Cliff, grade: Grade) {
 
   start = @tip()
   heading = @heading()
-  end = Spot {
-    column: start.column + heading.step,
-    height: start.height + grade * feet_per_percent,
-  }
-
-  if start.height == plateau_height { fail Refusal.already_at_plateau }
-  if not is_open_to_lengths(end.column) { fail Refusal.off_the_face }
-  if end.height > plateau_height { fail Refusal.above_plateau(end.height - plateau_height) }
+  end = @tip_after(1, grade)
+  @check_far_end(end)
 
   // It would lie on top of the track that led into the spur.
   if grade == 0 and @pieces.last()?.shape is some(:spur(_)) { fail Refusal.level_after_spur }
@@ -241,7 +250,7 @@ pub fn Line.plan_spur(edit self, face: Cliff, columns: SpurColumns) {
 // Returns the gentlest grades that lead straight on from the tip to exactly this spot. The steeper
 // ones come first, since the line has to climb as it leaves a spur.
 pub fn Line.grades_to(self, target: Spot) -> List<Grade> {
-  if not is_open_to_lengths(target.column) { fail Refusal.off_the_face }
+  @check_far_end(target)
   lengths = (target.column - @tip().column) * @heading().step
   if lengths <= 0 { fail Refusal.not_ahead }
   if target.height < @tip().height { fail Refusal.not_climbable }
@@ -263,6 +272,11 @@ pub fn Line.grades_to(self, target: Spot) -> List<Grade> {
   grades
 }
 
+fn Line.lay(edit self, face: Cliff, count: Size, grade: Grade) {
+  @check_far_end(@tip_after(count, grade))
+  for _ in 0..count { @plan_length(face, grade) }
+}
+
 fn Line.aim(edit self, face: Cliff, target: Spot) {
   for grade in @grades_to(target) { @plan_length(face, grade) }
 }
@@ -274,7 +288,7 @@ pub fn Line.extend(edit self, face: Cliff, extension: Extension) {
 
   var draft = copy self
   match extension {
-    :lay(count, grade) => for _ in 0..count { draft.plan_length(face, grade) }
+    :lay(count, grade) => draft.lay(face, count, grade)
     :to_spot(spot) => draft.aim(face, spot)
     :to_town(town) => {
       platform = face.platforms.first_where(each => each.town == town)
