@@ -43,6 +43,16 @@ test "planning shows what it does to trains, and warns of a town that it misses"
   expect not last_reply("survey 2; to sawmill; lay 1 3").contains("Warning")
 }
 
+test "a plan that loses a town without climbing above it brings a warning" {
+  // These pass under the sawmill, cross it with a spur, and turn away just below it.
+  plan = each("to J 150", "lay 5 3; spur 3", "to H 140; spur 1")
+  expect last_reply("survey 2; {plan}").contains("Warning")
+}
+
+test "a town that undoing the plan can't save brings no warning" {
+  expect not last_reply("survey 2; to J 150; next; lay 1 1").contains("Warning")
+}
+
 test "a forecast changes nothing, and comes true" {
   var firm = Company(1)
   foretold = play(edit firm, "survey 2; to sawmill; forecast").lines
