@@ -53,6 +53,46 @@ test "a town that undoing the plan can't save brings no warning" {
   expect not last_reply("survey 2; to J 150; next; lay 1 1").contains("Warning")
 }
 
+// A town gets a warning just when the plan would lose it, and the work that's begun hasn't yet.
+fn check_warnings(edit firm: Company) {
+  warnings = play(edit firm, "plan").lines.filter(line => line.starts_with("Warning"))
+  begun = firm.line.pieces[..firm.line.begun_count()]
+  for platform in firm.face.platforms {
+    is_at_stake = not model.can_ever_join(platform, firm.line.pieces, firm.face)
+      and model.can_ever_join(platform, begun, firm.face)
+    expect warnings.any(line => line.contains(platform.town.title)) == is_at_stake
+  }
+}
+
+test "every way of nearing a town is warned of just when it would lose the town" {
+  var firm = Company(1)
+  approach = each("to G 130", "to G 150", "to J 120; spur 1", "to K 130; spur 1")
+  _ = play(edit firm, "survey 2; {approach}; lay {each(1..=3)} {each(0..=2)}")
+  if each(false, true) { _ = play(edit firm, "spur 1") }
+  check_warnings(edit firm)
+
+  _ = play(edit firm, "next; lay 1 1")
+  check_warnings(edit firm)
+}
+
+test "on any cliff, the warnings are of just the towns that can still be saved" (
+  number: Int,
+  steps: List<track.Shape?>,
+) {
+  var firm = Company(number)
+  for slope in 2..=9 { firm.survey(slope) }
+  for step in steps {
+    _ = play(edit firm, match step {
+      some(:length(grade)) => "lay 1 {grade}"
+      some(:spur(columns)) => "spur {columns}"
+      none => "next"
+    })
+
+    if not firm.is_trading() { break }
+    check_warnings(edit firm)
+  }
+}
+
 test "a forecast changes nothing, and comes true" {
   var firm = Company(1)
   foretold = play(edit firm, "survey 2; to sawmill; forecast").lines

@@ -72,6 +72,51 @@ pub fn distance_to(town: Town, pieces: [Piece], face: Cliff) -> Int? {
   none
 }
 
+data Railhead { column: Int, height: Int, step: Int, can_reverse: Bool, must_climb: Bool }
+
+// Whether the route joins the town, or any track that's added to it could. It tries every way.
+pub fn can_ever_join(platform: cliff.Platform, route: [Piece], face: Cliff) -> Bool {
+  if distance_to(platform.town, route, face) is not none { return true }
+
+  (column, height) = walk(route)
+  spurs = route.count(piece => piece.shape is :spur(_))
+  last = route.last()?.shape
+  var tried = Set<Railhead>()
+  var untried: List<Railhead> = [
+    Railhead {
+      column,
+      height,
+      step: if spurs % 2 == 0 { 1 } else { -1 },
+      can_reverse: last is some(:length(_)),
+      must_climb: last is some(:spur(_)),
+    },
+  ]
+
+  while untried.pop() is some(at) {
+    if at.height > platform.spot.height or tried.has(at) { continue }
+    tried.add(at)
+    if at.can_reverse {
+      untried.push(Railhead { ..at, step: -at.step, can_reverse: false, must_climb: true })
+    }
+
+    for grade in (if at.must_climb { 1 } else { 0 })..=6 {
+      end = cliff.Spot { column: at.column + at.step, height: at.height + 10 * grade }
+      if end == platform.spot { return true }
+      if 1 <= end.column <= 19 {
+        untried.push(Railhead {
+          column: end.column,
+          height: end.height,
+          step: at.step,
+          can_reverse: true,
+          must_climb: false,
+        })
+      }
+    }
+  }
+
+  false
+}
+
 pub fn hours(route: [Piece]) -> Int {
   lengths = route.count(piece => piece.shape is :length(_))
   4 + (lengths + 1) / 2 + (walk(route).1 + 59) / 60 + 2 * (route.size - lengths)
