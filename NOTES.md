@@ -28,6 +28,7 @@ The game's `rules` and `engines` commands give the prices and the main rules. Th
 - Columns A and U take only spurs, so there's always room to reverse. The line climbs out of a spur.
 - `to` puts its steeper lengths first, except that the last length to the plateau always climbs.
 - A spur that crosses a town doesn't join it.
+- A plan that leaves no way to join a town brings a warning, for as long as `undo` could save it.
 - A spur at the railhead already limits supply trains, since they reverse on it to reach the work.
 - A piece is paid for when its first supplies are sent, and can't be dropped after that.
 - The crew begins no piece with money that the season's bills need.

@@ -56,15 +56,16 @@ fn extend(edit firm: Company, extension: Extension) -> List<Text> {
     + missed_towns(firm)
 }
 
-// Warns of each town that the plan misses, for as long as the railhead is still no higher than it.
+// Warns of each town that the plan would lose for good, for as long as `undo` could save it.
 fn missed_towns(firm: Company) -> List<Text> {
   line = firm.line
+  begun = line.pieces[..line.begun_count()]
   var warnings = List<Text>()
-  for cliff.Platform { town, spot } in firm.face.platforms {
-    is_passed = track.end_of(line.finished()).height <= spot.height < line.tip().height
-    if is_passed and track.route_to(line.pieces, firm.face, town) is none {
+  for platform in firm.face.platforms {
+    if track.can_join(begun, firm.face, platform)
+        and not track.can_join(line.pieces, firm.face, platform) {
       warnings.push(
-        "Warning: the plan climbs past the {town.title}, at {spot.label()}, without joining it."
+        "Warning: the plan misses the {platform.town.title}, at {platform.spot.label()}, for good."
       )
     }
   }

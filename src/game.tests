@@ -39,7 +39,7 @@ test "a command that's refused partway plans nothing" {
 
 test "planning shows what it does to trains, and warns of a town that it misses" {
   expect last_reply("lay 2 2; spur 1").ends_with("to there: Tank 4, Mogul 3, Mallet 1.")
-  expect last_reply("lay 4 4").ends_with("past the Sawmill, at I 150 ft, without joining it.")
+  expect last_reply("lay 4 4").ends_with("the plan misses the Sawmill, at I 150 ft, for good.")
   expect not last_reply("survey 2; to sawmill; lay 1 3").contains("Warning")
 }
 

@@ -93,6 +93,8 @@ pub fn Piece.supplies(self) -> Int { @grounds.sum(ground => ground.supplies) }
 
 pub fn end_of(pieces: [Piece]) -> Spot { pieces.last()?.end() else harbour }
 
+fn heading_after(pieces: [Piece]) -> Heading { pieces.last()?.exit_heading() else :east }
+
 // `site` is how many pieces the train ran over, and so the position of the piece where it unloaded.
 data Delivery { site: Int, wagons: Int }
 
@@ -182,7 +184,7 @@ pub fn Line.begun_count(self) -> Int {
 // The far end of the plan.
 pub fn Line.tip(self) -> Spot { end_of(@pieces) }
 
-pub fn Line.heading(self) -> Heading { @pieces.last()?.exit_heading() else :east }
+pub fn Line.heading(self) -> Heading { heading_after(@pieces) }
 
 fn surveyed_ground(face: Cliff, spot: Spot) -> Ground {
   face.ground_at(spot)
@@ -353,4 +355,16 @@ pub fn route_to(pieces: [Piece], face: Cliff, town: Town) -> [Piece]? {
 
   last = try pieces.find_where(piece => face.is_station(town, piece.end()))
   pieces[..last + 1]
+}
+
+// Whether `pieces` join the town, or could be extended to. Switchbacks can gain any height, so all
+// that matters is whether the town is high enough: the line has to climb as it leaves each spur.
+pub fn can_join(pieces: [Piece], face: Cliff, platform: cliff.Platform) -> Bool {
+  if route_to(pieces, face, platform.town) is not none { return true }
+
+  end = end_of(pieces)
+  is_on_spur = pieces.last()?.shape is some(:spur(_))
+  is_ahead = (platform.spot.column - end.column) * heading_after(pieces).step > 0
+  spurs_to_leave = (if is_on_spur { 1 } else { 0 }) + if is_ahead { 0 } else { 1 }
+  end.height + spurs_to_leave * feet_per_percent <= platform.spot.height
 }
