@@ -104,7 +104,11 @@ pub fn Company.survey(edit self, slope: Slope) {
   @face.survey(slope)
 }
 
-pub fn Company.extend(edit self, extension: Extension) { @line.extend(@face, extension) }
+pub fn Company.extend(edit self, extension: Extension) {
+  claim @line.same_progress(old @line)
+
+  @line.extend(@face, extension)
+}
 
 pub fn Company.unplan(edit self, count: Size) { @line.unplan(count) }
 
@@ -149,6 +153,7 @@ pub fn Company.set_supply_share(edit self, number: Int, share: Percent) {
 
 pub fn Company.play_season(edit self) -> Outcome {
   require @is_trading()
+  claim @seasons_played == old @seasons_played + 1
   claim @cash == old @cash + result.earned - result.spent - result.bills
   claim result.bills == overheads + @shed.sum(assignment => assignment.engine.upkeep)
   claim @books.freight == old @books.freight + result.earned

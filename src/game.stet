@@ -110,6 +110,11 @@ fn obey(edit firm: Company, command: Command) -> List<Text> {
   // A command that's refused changes nothing.
   claim if fails { identical(firm, old firm) }
 
+  // Only `next` passes time, hauls supplies or finishes track.
+  claim if command is not :next(_) {
+    firm.seasons_played == old firm.seasons_played and firm.line.same_progress(old firm.line)
+  }
+
   match command {
     :map => drawing.draw(firm.face, firm.line)
     :survey(slope) => {

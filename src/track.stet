@@ -149,6 +149,11 @@ pub spec fn keeps_work(before: Line, after: Line) -> Bool {
     and every i in 0..before.begun_count() { after.pieces[i] == before.pieces[i] }
 }
 
+// No supplies have come or gone, and no more track is finished.
+pub spec fn Line.same_progress(self, before: Line) -> Bool {
+  @finished_count == before.finished_count and @supplies_on_site == before.supplies_on_site
+}
+
 pub spec fn Line.lies_on(self, face: Cliff) -> Bool {
   every piece in @pieces { piece.lies_on(face) }
 }
@@ -287,6 +292,7 @@ fn Line.aim(edit self, face: Cliff, target: Spot) {
 pub fn Line.extend(edit self, face: Cliff, extension: Extension) {
   claim if (old self).lies_on(face) { @lies_on(face) }
   claim if fails { identical(self, old self) }
+  claim @same_progress(old self)
 
   var draft = copy self
   match extension {
