@@ -97,6 +97,11 @@ pub fn Company.survey(edit self, slope: Slope) {
     @face.is_surveyed(slope) and @cash == old @cash - survey_price
   }
 
+  // It pays for that slope alone.
+  claim every other: Slope {
+    if other != slope { @face.is_surveyed(other) == (old @face).is_surveyed(other) }
+  }
+
   if @face.is_surveyed(slope) { fail Refusal.already_surveyed }
   if survey_price > @cash { fail Refusal.too_dear(survey_price) }
   @cash -= survey_price
