@@ -167,6 +167,13 @@ fn open_yards(open_track: [Piece], face: Cliff) -> List<Yard> {
   claim every yard in result { leads_to(yard.route, yard.town, open_track, face) }
   claim every town: Town { waiting_in(town, result) <= town.demand }
 
+  // Every town that the track joins has all of its freight waiting.
+  claim every town: Town {
+    if (any piece in open_track { face.is_station(town, piece.end()) }) {
+      waiting_in(town, result) == town.demand
+    }
+  }
+
   Town.all.filter_map(town => {
     Yard { town, route: try track.route_to(open_track, face, town), waiting: town.demand }
   })
