@@ -299,3 +299,47 @@ test "`undo all` drops the whole plan, apart from a piece that the crew has begu
     The crew has begun that piece, so it stays.
     """
 }
+
+test "`undo` drops as many pieces as it's told to" {
+  count = each(1..=4)
+  var firm = Company(1)
+  _ = play(edit firm, "lay 5 1; undo {count}")
+  expect firm.line.pieces.size == 5 - count
+}
+
+test "`spur` plans as many columns as it's told to" {
+  columns = each(1..=4)
+  expect last_reply("lay 1 1; spur {columns}").starts_with("  {5 * columns}-place spur at C 10 ft")
+}
+
+test "`sell` sells the engine with that number" {
+  (script, left) = each(
+    ("sell 1", [Engine.mogul, :mallet]),
+    ("sell 2", [Engine.tank, :mallet]),
+    ("sell 3", [Engine.tank, :mogul]),
+  )
+
+  var firm = Company(1)
+  _ = play(edit firm, "buy mogul; buy mallet; {script}")
+  expect firm.shed.map(assignment => assignment.engine) == left
+  _ = play(edit firm, "sell 1")
+  expect firm.shed.map(assignment => assignment.engine) == left[1..]
+}
+
+test "`next` plays as many seasons as it's told to" {
+  count = each(1..=5)
+  expect last_reply("sell 1; lay 1 1; next {count}").contains("(season {count + 1} of 24)")
+}
+
+test "a concession that ends short of the plateau is lost" {
+  expect last_reply("survey 2; to sawmill{"; next".repeat(24)}")
+    .ends_with("the line never reached the plateau. You lose.")
+}
+
+test "the score of a game that's won is its cash" {
+  var firm = Company(1)
+  for slope in [2, 3, 4, 5, 6, 7, 8, 11, 12] { firm.survey(slope) }
+  route = "to sawmill; to P 380; spur 3; to quarry; to E 770; spur 2; to mine; to Q 1200"
+  expect play(edit firm, "{route}; next 9; buy mogul; next 15").lines
+    .has("The concession has ended with the line open. You win, with £{firm.cash.with_commas()}.")
+}
