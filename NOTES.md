@@ -9,6 +9,12 @@ SPEC.md is a short brief, so these were decided here.
   game". A plan can be changed freely until work on it begins.
 - **Can supplies be stockpiled?** No. A train brings only what the piece at the railhead still
   needs. A pile that moved up with the crew would reach the far end without being hauled there.
+  So no supply train to a length of meadow is longer than 10 wagons, however good the line is.
+- **Should a spur that crosses a town join it?** It doesn't, though the map draws it through the
+  town. A plan that loses a town that way brings a warning.
+- **Should supplies keep their share of the hours while the crew waits for money?** They don't.
+  Freight takes those hours, so a piece that the season's fares pay for may wait until the next
+  season. The report then says only that it's waiting for supplies.
 
 ## Rules that must always hold
 1. No train is longer, with its engine, than the shortest spur that it reverses on, and the line
@@ -26,8 +32,9 @@ The game's `rules` and `engines` commands give the prices and the main rules. Th
 
 - The line is one chain that never goes down, has no branches, and ends where it meets the plateau.
 - Columns A and U take only spurs, so there's always room to reverse. The line climbs out of a spur.
+- A length takes its price and supplies from the ground where it ends. The plateau counts as meadow,
+  and needs no survey.
 - `to` puts its steeper lengths first, except that the last length to the plateau always climbs.
-- A spur that crosses a town doesn't join it.
 - A plan that leaves no way to join a town brings a warning, for as long as `undo` could save it.
 - A spur at the railhead already limits supply trains, since they reverse on it to reach the work.
 - A piece is paid for when its first supplies are sent, and can't be dropped after that.

@@ -46,13 +46,14 @@ its own town, on track that was finished before the season began.
 
 **Track.** Each piece starts exactly where the last one ends, and the line turns back only on a spur.
 It never goes down, and a route to a town or the plateau ends at exactly its height. Each piece is
-on surveyed ground, and records the ground that's really there. No command changes or takes up a
-piece that's finished or begun.
+on surveyed ground, and records the ground that's really there. For a length, that's the ground where
+it ends, and the plateau needs no survey. No command changes or takes up a piece that's finished or
+begun.
 
 **Supplies and hours.** All the supplies in a finished piece were hauled to that piece, over finished
 track, and the line gains just as many wagons as the season's supply trains carried. An engine's
-trips, for supplies and freight together, fit in the season's hours. Of the freight that's found to
-be waiting, the trip that's chosen earns most for each hour. That all of it is found is only tested.
+trips, for supplies and freight together, fit in the season's hours. Every joined town has all its
+freight waiting, and the trip that's chosen earns most for each hour.
 
 **Money.** The cash always agrees with the books. Each piece that's begun is paid for once, at the
 price of its ground, and no other piece is. Surveys, engines and bills cost their set prices. Freight
@@ -65,7 +66,8 @@ stretch that's blamed is on the route, and one more wagon couldn't pass it. In a
 that's true of every train in the row. The proof stops at the row's cells, before they're laid out,
 and doesn't check their wording. Which routes `report` and `plan` describe is only tested.
 
-**Commands.** A command that's understood but refused changes nothing.
+**Commands.** A command that's understood but refused changes nothing. Only `next` passes time, hauls
+supplies or finishes track. A survey shows just the slope that was paid for.
 
 The proofs take the game's tables of prices, engines and seasons as they are, along with its sums for
 a trip's hours and a piece's supplies. They don't show that the game never crashes.
@@ -76,8 +78,11 @@ That covers those tables and sums, and which trains run: full ones, in the right
 engine's share for supplies, and for as long as the hours and the money last. It also covers the
 tables of trains that `report`, `plan`, `forecast` and `next` print.
 
-Example tests cover the map, the rest of the reports, the warnings, how commands are read, and that
-track which can be laid is accepted. Generated commands look for crashes.
+The spots that `to` can reach, and the warning that a plan misses a town, are compared with searches
+of all the track that could be laid.
+
+Example tests cover the map, the rest of the reports, the reasons for refusals, the warning about
+money, and that each command does what was typed. Generated commands look for crashes.
 
 ## What's checked as it runs
 No season is played after the game has ended, and no train unloads more than its piece still needs.
