@@ -52,8 +52,9 @@ begun.
 
 **Supplies and hours.** All the supplies in a finished piece were hauled to that piece, over finished
 track, and the line gains just as many wagons as the season's supply trains carried. An engine's
-trips, for supplies and freight together, fit in the season's hours. Every joined town has all its
-freight waiting, and the trip that's chosen earns most for each hour.
+trips, for supplies and freight together, fit in the season's hours. The search for freight finds
+all of it on the track that's searched, and the trip that's chosen earns most for each hour. That a
+season searches all the open track is only tested.
 
 **Money.** The cash always agrees with the books. Each piece that's begun is paid for once, at the
 price of its ground, and no other piece is. Surveys, engines and bills cost their set prices. Freight
