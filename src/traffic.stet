@@ -290,7 +290,10 @@ pub fn haul_freight(edit shifts: List<Shift>, open_track: [Piece], face: Cliff) 
     edit yard = yards[offer.yard]
     yard.waiting -= offer.train.wagons
     earned += offer.fare
-    shifts[offer.shift].run(Trip { cargo: :freight(yard.town), train: offer.train })
+    trip = Trip { cargo: :freight(yard.town), train: offer.train }
+    prove trip.serves_town(open_track, face)
+    shifts[offer.shift].run(trip)
+    prove only_adds(before, shifts, added => added.serves_town(open_track, face))
     prove every cargo: Cargo {
       carried(shifts, cargo) - carried(before, cargo)
         == if cargo == Cargo.freight(yard.town) { wagons } else { 0 }
