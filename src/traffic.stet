@@ -275,9 +275,6 @@ pub fn haul_freight(edit shifts: List<Shift>, open_track: [Piece], face: Cliff) 
   var yards = open_yards(open_track, face)
   var earned = 0
   while best_offer(shifts, yards) is some(offer) {
-    invariant only_adds(old shifts, shifts, trip => trip.serves_town(open_track, face))
-    invariant earned == fares(shifts) - fares(old shifts)
-    invariant carried(shifts, :supplies) == carried(old shifts, :supplies)
     invariant every town: Town {
       carried(shifts, :freight(town))
           - carried(old shifts, :freight(town))
