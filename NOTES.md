@@ -1,20 +1,7 @@
 # Notes
 
 ## Open questions
-SPEC.md is a short brief, so these were decided here.
-
-- **Does the game end at the plateau?** No. The line is operated until the concession ends, and is
-  judged on the cash that it has by then. Otherwise a cheap zigzag near the top would cost nothing.
-- **Can a short spur or a steep grade be rebuilt?** No, since it limits trains "for the rest of the
-  game". A plan can be changed freely until work on it begins.
-- **Can supplies be stockpiled?** No. A train brings only what the piece at the railhead still
-  needs. A pile that moved up with the crew would reach the far end without being hauled there.
-  So no supply train to a length of meadow is longer than 10 wagons, however good the line is.
-- **Should a spur that crosses a town join it?** It doesn't, though the map draws it through the
-  town. A plan that loses a town that way brings a warning.
-- **Should supplies keep their share of the hours while the crew waits for money?** They don't.
-  Freight takes those hours, so a piece that the season's fares pay for may wait until the next
-  season. The report then says only that it's waiting for supplies.
+There are none.
 
 ## Rules that must always hold
 1. No train is longer, with its engine, than the shortest spur that it reverses on, and the line
@@ -25,20 +12,31 @@ SPEC.md is a short brief, so these were decided here.
 5. Finished track is never changed or taken up.
 6. The stretch that a report blames is on the train's route, and really stops it taking one more
    wagon.
-7. Supplies and freight share the same engine hours, and every pound is accounted for.
+7. Supplies, contracts and freight share the same engine hours, and every pound is accounted for.
+8. A contract is fulfilled only by its full count of whole loads, hauled to its town, after
+   acceptance and in time.
+9. Every accepted contract that comes due is either paid in full or forfeited, exactly once.
+10. A contract that isn't accepted makes no difference to any season's trains or cash.
 
 ## Other rules
-The game's `rules` and `engines` commands give the prices and the main rules. These are the rest.
+The game's `rules`, `engines` and `contracts` commands give the prices and the main rules. These are
+the rest.
 
+- Play goes on after the plateau is reached, until the concession ends.
+- Track is never rebuilt, but a plan can be changed freely until work on it begins.
 - The line is one chain that never goes down, has no branches, and ends where it meets the plateau.
 - Columns A and U take only spurs, so there's always room to reverse. The line climbs out of a spur.
 - A length takes its price and supplies from the ground where it ends. The plateau counts as meadow,
   and needs no survey.
 - `to` puts its steeper lengths first, except that the last length to the plateau always climbs.
+- A spur that crosses a town doesn't join it, though the map draws it through the town.
 - A plan that leaves no way to join a town brings a warning, for as long as `undo` could save it.
 - A spur at the railhead already limits supply trains, since they reverse on it to reach the work.
 - A piece is paid for when its first supplies are sent, and can't be dropped after that.
+- Supplies aren't stockpiled. A train brings only what the piece at the railhead still needs.
 - The crew begins no piece with money that the season's bills need.
+- While the crew waits for money, supplies lose their share of the hours to other trains. A piece that
+  the season's takings pay for may then wait a season, and is reported as waiting for supplies.
 - A town sends freight from the season after it's joined.
 - The freight trip that earns most for each hour is run first, by whichever engine does it best.
   A tie goes to the first engine in the shed, and then to the lowest town.
@@ -49,5 +47,22 @@ The game's `rules` and `engines` commands give the prices and the main rules. Th
 - The shed holds three engines. They sell for half their price, and don't count toward the score.
 - A command that's refused changes nothing.
 - `next COUNT` stops early if the money is about to run out, or the plan ends short of the plateau
-  and has all been built.
+  and has all been built. It also stops before a season in which a contract opens, if some kind of
+  engine, owned or not, could take its load over the plan.
 - A game isn't saved, but the same cliff and commands always give the same game.
+
+### Contracts
+- Every cliff offers the same eleven. Their loads are extra to a town's freight, and earn no fares.
+- A contract can be accepted once, in any season that it's open, and can't be cancelled. If no engine
+  in the shed could take its load over the plan, it's accepted with a warning.
+- A quarter of the fee is paid on acceptance, and the rest with the last train, in time for the crew
+  to spend it that season.
+- Contract trains run after supplies have had their share of the hours, and before freight, from the
+  season after their town is joined. The lowest number runs all that it can, and then the next.
+- Each train goes to the engine with least pull that can take the whole load and has the hours. A tie
+  goes to the first in the shed.
+- A contract that's still short after its last season's trains forfeits half its fee, with that
+  season's bills, even in season 24. The company keeps the advance.
+- In a contract's last season, the crew keeps its forfeit back until it's fulfilled.
+- A report gives the first reason that applies for a contract being short: its town wasn't open, no
+  engine in the shed could take the load, or the hours ran out.
