@@ -17,6 +17,7 @@ pub type Command =
   | buy(Engine)
   | sell(Int)
   | supply(Percent, engine_number: Int?)
+  | contracts
   | forecast
   | next(Count)
   | report
@@ -36,6 +37,7 @@ pub table Verb | usage: Str                | purpose: Str {
   buy          | "buy KIND"                | "buy a tank, a mogul or a mallet"
   sell         | "sell ENGINE"             | "sell an engine, by its number in the shed"
   supply       | "supply PERCENT [ENGINE]" | "give supplies first call on 0 to 100% of the hours"
+  contracts    | "contracts"               | "list the contracts, and the engines that could take each"
   forecast     | "forecast"                | "show what this season would bring, without playing it"
   next         | "next [COUNT]"            | "play one season, or several"
   report       | "report"                  | "show progress, the books, and what limits each train"
@@ -75,6 +77,7 @@ fn parse_arguments(verb: Verb, words: [Str]) -> Command? {
     (:sell, [number]) => :sell(try number.to_int())
     (:supply, [share]) => :supply(try parse_percent(share), none)
     (:supply, [share, number]) => :supply(try parse_percent(share), try number.to_int())
+    (:contracts, []) => :contracts
     (:forecast, []) => :forecast
     (:next, []) => :next(1)
     (:next, [count]) => :next(try parse_count(count))

@@ -1,5 +1,6 @@
 // The company: its money, its engines, and the passing of the seasons.
 import ./cliff { Cliff, Slope }
+import ./contracts { Contract, State }
 import ./track { Extension, Line }
 import ./traffic { Assignment, Percent, Shift }
 import ./train { Engine }
@@ -68,6 +69,11 @@ pub fn Company.new(cliff_number: Int) -> Company { Company { face: Cliff(cliff_n
 pub fn Company.bills(self) -> Int {
   overheads + @shed.sum(assignment => assignment.engine.upkeep)
 }
+
+// The season that's about to be played, counting from 1.
+pub fn Company.season_number(self) -> Int { @seasons_played + 1 }
+
+pub fn Company.state_of(self, contract: Contract) -> State { contract.state(@season_number()) }
 
 pub fn resale_price(engine: Engine) -> Int { engine.price / 2 }
 

@@ -1,6 +1,7 @@
 // Helpers that several modules' tests share.
 import ./cliff { Cliff }
 import ./company { Company }
+import ./game { Reply, respond }
 import ./track { Grade, Line, SpurColumns }
 import ./train { Train }
 
@@ -58,4 +59,24 @@ pub fn plan_to_plateau(edit firm: Company, grade: Grade, columns: SpurColumns) {
       firm.extend(:spur(columns))
     }
   }
+}
+
+// Plays commands that are separated by semicolons, and returns the reply to the last one.
+pub fn play(edit firm: Company, script: Str) -> Reply {
+  var reply = Reply { lines: [] }
+  for typed in script.split(';') { reply = respond(edit firm, typed) }
+  reply
+}
+
+pub fn last_reply(script: Str) -> Text {
+  var firm = Company(1)
+  play(edit firm, script).lines.join("\n")
+}
+
+// The rows under a table's heading, with one space between cells.
+pub fn table_rows(reply: Reply, heading: Str) -> List<Text> {
+  at = reply.lines.find_where(line => line.ends_with(heading)) else return []
+  below = reply.lines[at + 1..]
+  count = below.find_where(line => not line.starts_with("  ")) else below.size
+  below[..count].map(line => line.words().list().join(" "))
 }

@@ -146,6 +146,7 @@ fn obey(edit firm: Company, command: Command) -> List<Text> {
       for number in 1..=firm.shed.size { firm.set_supply_share(number, share) }
       reports.shed(firm)
     }
+    :contracts => reports.contract_list(firm)
     :forecast => forecast(firm)
     :next(count) => play_seasons(edit firm, count)
     :report => reports.status(firm)

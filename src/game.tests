@@ -1,20 +1,8 @@
 import ./cliff { Cliff, Town }
-import ./fixtures { plan_to_plateau }
+import ./fixtures { last_reply, plan_to_plateau, play, table_rows }
 import ./model
 import ./track { Grade, Piece, SpurColumns }
 import ./traffic { Percent }
-
-// Plays commands that are separated by semicolons, and returns the reply to the last one.
-fn play(edit firm: Company, script: Str) -> Reply {
-  var reply = Reply { lines: [] }
-  for typed in script.split(';') { reply = respond(edit firm, typed) }
-  reply
-}
-
-fn last_reply(script: Str) -> Text {
-  var firm = Company(1)
-  play(edit firm, script).lines.join("\n")
-}
 
 test "the opening that the welcome suggests joins the sawmill on every cliff" (number: Int) {
   var firm = Company(number)
@@ -160,14 +148,6 @@ test "the plan prices each kind of ground as the rules say" {
     .contains("to T 0 ft  £800  252 wagons  4 embankments, 1 trestle, 2 cuttings\n")
   expect last_reply("survey 2; to J 0; spur 3")
     .contains("spur at J 0 ft  £840  64 wagons  1 embankment, 2 cuttings\n")
-}
-
-// The rows under a table's heading, with one space between cells.
-fn table_rows(reply: Reply, heading: Str) -> List<Text> {
-  at = reply.lines.find_where(line => line.ends_with(heading)) else return []
-  below = reply.lines[at + 1..]
-  count = below.find_where(line => not line.starts_with("  ")) else below.size
-  below[..count].map(line => line.words().list().join(" "))
 }
 
 test "`report` gives the limits of finished track, and `plan` those of all that's planned" {

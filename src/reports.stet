@@ -2,6 +2,7 @@
 import unicode
 import ./cliff { Ground, Town, plateau_height }
 import ./company { Company, Outcome }
+import ./contracts { Contract }
 import ./track { Line, Piece }
 import ./traffic { Cargo, Trip }
 import ./train { Engine }
@@ -58,7 +59,7 @@ fn Blame.cells(self) -> List<Text> {
 pub fn status(firm: Company) -> List<Text> {
   season = company.season_after(firm.seasons_played)
   [
-    "{date(firm.seasons_played)} (season {firm.seasons_played + 1} of {company.concession_seasons}),"
+    "{date(firm.seasons_played)} (season {firm.season_number()} of {company.concession_seasons}),"
       + " with {season.hours} hours for each engine.",
     "Cash {pounds(firm.cash)}, and bills of {pounds(firm.bills())} a season. {railhead(firm.line)}",
   ]
@@ -287,4 +288,63 @@ pub fn shed(firm: Company) -> List<Text> {
   }
 
   tabulate(rows, "LRR")
+}
+
+fn contract_row(firm: Company, contract: Contract) -> List<Text> {
+  state: Text = match firm.state_of(contract) {
+    :coming => "coming"
+    :open => "open"
+    :lapsed => "lapsed"
+  }
+
+  [
+    "{contract.number()}",
+    "{contract.opens}–{contract.due}",
+    contract.town.title,
+    "{contract.trains}",
+    "{contract.wagons}",
+    pounds(contract.fee),
+    state,
+  ]
+}
+
+// Names the engine that takes most over the route, or the cheapest on a tie, and what limits it.
+fn best_limit(engines: [Engine], route: [Piece]) -> Text {
+  best = engines.min_by(engine => (-engine.limit_on(route).wagons, engine.price))
+    else panic("there's an engine to choose")
+  limit = blame(best, route)
+  "the {best.title} takes {limit.wagons}, set by the {describe(limit.stretch)}"
+}
+
+fn any_of(engines: [Engine]) -> Text {
+  var titles = engines.map(engine => engine.title)
+  last = titles.pop() else panic("there's an engine to name")
+  if titles.is_empty() { "A {last}" } else { "A {titles.join(", a ")} or a {last}" }
+}
+
+// Says which kinds of engine could take the contract's load over the plan, or why none could.
+fn outlook(firm: Company, contract: Contract) -> Text {
+  number = contract.number()
+  route = track.route_to(firm.line.pieces, firm.face, contract.town)
+    else return "The plan doesn't reach contract {number}'s town, the {contract.town.title}."
+  able = Engine.all.filter(engine => contract.suits(engine, route))
+  if able.is_empty() {
+    return "None could take contract {number}: {best_limit(Engine.all, route)}."
+  }
+
+  "{any_of(able)} could take contract {number}, at {train.round_trip_hours(route)} hours a trip."
+}
+
+pub fn contract_list(firm: Company) -> List<Text> {
+  var rows: List<List<Text>> = [
+    ["Contract", "Seasons", "Town", "Trains", "Wagons in each", "Fee", "State"],
+  ]
+
+  var outlooks = List<Text>()
+  for contract in Contract.all {
+    rows.push(contract_row(firm, contract))
+    if not firm.state_of(contract).is_over() { outlooks.push(outlook(firm, contract)) }
+  }
+
+  tabulate(rows, "RRLRRRL") + outlooks
 }

@@ -1,0 +1,36 @@
+// The contracts that every cliff offers, for loads that can't be split.
+import ./cliff { Town }
+import ./track { Piece }
+import ./train { Engine }
+
+// A contract is open from the season in which it `opens` to the one in which it's `due`, counting
+// from 1. Each of its trains carries exactly `wagons`.
+pub table Contract | opens: Size | due: Size | town: Town | trains: Size | wagons: Size
+    | fee: Size {
+  one    | 1  | 4  | :sawmill | 4  | 12 | 600
+  two    | 3  | 6  | :quarry  | 4  | 9  | 800
+  three  | 5  | 8  | :quarry  | 6  | 12 | 1600
+  four   | 7  | 10 | :mine    | 8  | 6  | 800
+  five   | 9  | 12 | :mine    | 6  | 9  | 1600
+  six    | 11 | 14 | :plateau | 20 | 4  | 1600
+  seven  | 13 | 16 | :plateau | 10 | 9  | 2400
+  eight  | 15 | 18 | :mine    | 10 | 12 | 2800
+  nine   | 17 | 20 | :plateau | 12 | 14 | 4000
+  ten    | 19 | 22 | :plateau | 30 | 6  | 2800
+  eleven | 21 | 24 | :plateau | 10 | 16 | 4800
+}
+
+pub fn Contract.number(self) -> Int { Int(self) + 1 }
+
+// Whether the engine can take a whole load over the route.
+pub fn Contract.suits(self, engine: Engine, route: [Piece]) -> Bool {
+  @wagons <= engine.limit_on(route).wagons
+}
+
+pub type State = coming | open | lapsed
+
+pub fn State.is_over(self) -> Bool { self is :lapsed }
+
+pub fn Contract.state(self, season: Int) -> State {
+  if season < @opens { :coming } else if season <= @due { :open } else { :lapsed }
+}
