@@ -18,6 +18,7 @@ pub type Command =
   | sell(Int)
   | supply(Percent, engine_number: Int?)
   | contracts
+  | accept(Int)
   | forecast
   | next(Count)
   | report
@@ -38,6 +39,7 @@ pub table Verb | usage: Str                | purpose: Str {
   sell         | "sell ENGINE"             | "sell an engine, by its number in the shed"
   supply       | "supply PERCENT [ENGINE]" | "give supplies first call on 0 to 100% of the hours"
   contracts    | "contracts"               | "list the contracts, and the engines that could take each"
+  accept       | "accept NUMBER"           | "take on an open contract, with a quarter of its fee paid now"
   forecast     | "forecast"                | "show what this season would bring, without playing it"
   next         | "next [COUNT]"            | "play one season, or several"
   report       | "report"                  | "show progress, the books, and what limits each train"
@@ -78,6 +80,7 @@ fn parse_arguments(verb: Verb, words: [Str]) -> Command? {
     (:supply, [share]) => :supply(try parse_percent(share), none)
     (:supply, [share, number]) => :supply(try parse_percent(share), try number.to_int())
     (:contracts, []) => :contracts
+    (:accept, [number]) => :accept(try number.to_int())
     (:forecast, []) => :forecast
     (:next, []) => :next(1)
     (:next, [count]) => :next(try parse_count(count))

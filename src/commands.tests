@@ -26,6 +26,9 @@ test "an argument that's missing, extra or out of range is a misuse of its comma
     "to paris",
     "supply 101",
     "buy horse",
+    "accept",
+    "accept one",
+    "accept 1 2",
     "undo -1",
     "next 99999999999999999999",
     "quit now",

@@ -1,6 +1,6 @@
 // The company: its money, its engines, and the passing of the seasons.
 import ./cliff { Cliff, Slope }
-import ./contracts { Contract, State }
+import ./contracts { Contract, Orders, State }
 import ./track { Extension, Line }
 import ./traffic { Assignment, Percent, Shift }
 import ./train { Engine }
@@ -21,13 +21,22 @@ pub table Season | title: Str | hours: Size {
 
 pub fn season_after(seasons_played: Size) -> Season { Season.all[seasons_played % Season.all.size] }
 
-pub type Refusal = too_dear(price: Int) | already_surveyed | shed_full | no_such_engine
+pub type Refusal =
+  | too_dear(price: Int)
+  | already_surveyed
+  | shed_full
+  | no_such_engine
+  | no_such_contract
+  | not_open_yet(Contract)
+  | already_accepted(Contract)
+  | lapsed(Contract)
 
 pub type Ending = bankrupt | unfinished | completed
 
 // Totals since the game began. `engines` is net of those that were sold.
 pub data Books {
   freight: Int = 0,
+  contracts: Int = 0,
   surveys: Int = 0,
   track: Int = 0,
   engines: Int = 0,
@@ -48,13 +57,14 @@ pub type Company {
   pub readonly face: Cliff,
   pub readonly line: Line = Line(),
   pub readonly shed: List<Assignment> = [Assignment { engine: :tank }],
+  pub readonly orders: Orders = Orders(),
   pub readonly cash: Int = capital,
   pub readonly books: Books = Books {},
   pub readonly seasons_played: Size = 0,
 }
   // Every pound is in the books.
   claim @cash + @books.surveys + @books.track + @books.engines + @books.bills
-    == capital + @books.freight
+    == capital + @books.freight + @books.contracts
 
   // Each piece that has been begun was paid for once, at its full price, and no other piece was.
   claim @books.track == @line.outlay()
@@ -73,7 +83,9 @@ pub fn Company.bills(self) -> Int {
 // The season that's about to be played, counting from 1.
 pub fn Company.season_number(self) -> Int { @seasons_played + 1 }
 
-pub fn Company.state_of(self, contract: Contract) -> State { contract.state(@season_number()) }
+pub fn Company.state_of(self, contract: Contract) -> State {
+  @orders.state_of(contract, @season_number())
+}
 
 pub fn resale_price(engine: Engine) -> Int { engine.price / 2 }
 
@@ -160,6 +172,21 @@ pub fn Company.sell(edit self, number: Int) -> Engine {
 
 pub fn Company.set_supply_share(edit self, number: Int, share: Percent) {
   @shed[@shed_index(number)].supply_share = share
+}
+
+pub fn Company.accept(edit self, number: Int) -> Contract {
+  contract = contracts.numbered(number) else fail Refusal.no_such_contract
+  match @state_of(contract) {
+    :open => {}
+    :coming => fail Refusal.not_open_yet(contract)
+    :accepted => fail Refusal.already_accepted(contract)
+    :lapsed => fail Refusal.lapsed(contract)
+  }
+
+  @orders.add(contract)
+  @cash += contract.advance()
+  @books.contracts += contract.advance()
+  contract
 }
 
 pub fn Company.play_season(edit self) -> Outcome {

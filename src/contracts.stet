@@ -22,15 +22,31 @@ pub table Contract | opens: Size | due: Size | town: Town | trains: Size | wagon
 
 pub fn Contract.number(self) -> Int { Int(self) + 1 }
 
+pub fn numbered(number: Int) -> Contract? {
+  Contract.all.first_where(contract => contract.number() == number)
+}
+
+pub fn Contract.advance(self) -> Int { @fee / 4 }
+
 // Whether the engine can take a whole load over the route.
 pub fn Contract.suits(self, engine: Engine, route: [Piece]) -> Bool {
   @wagons <= engine.limit_on(route).wagons
 }
 
-pub type State = coming | open | lapsed
+pub type State = coming | open | accepted | lapsed
 
 pub fn State.is_over(self) -> Bool { self is :lapsed }
 
-pub fn Contract.state(self, season: Int) -> State {
-  if season < @opens { :coming } else if season <= @due { :open } else { :lapsed }
+// The contracts that a company has accepted, by their position in the table.
+pub type Orders { accepted: [Bool; 11] = [false; 11] }
+
+pub fn Orders.new() -> Orders { Orders {} }
+
+pub fn Orders.has(self, contract: Contract) -> Bool { @accepted[Int(contract)] }
+
+pub fn Orders.add(edit self, contract: Contract) { @accepted[Int(contract)] = true }
+
+pub fn Orders.state_of(self, contract: Contract, season: Int) -> State {
+  if @has(contract) { return :accepted }
+  if season < contract.opens { :coming } else if season <= contract.due { :open } else { :lapsed }
 }

@@ -59,3 +59,44 @@ test "a contract that isn't accepted lapses after its last season, and costs not
   expect not play(edit firm, "contracts").lines.any(line => line.contains("contract 1'"))
   expect firm.cash == 2000 - 4 * 150
 }
+
+test "accepting pays a quarter of the fee at once" {
+  var firm = Company(1)
+  expect play(edit firm, "{sawmill}; buy mallet; buy mogul; accept 1").lines == [
+    "You accepted contract 1: 4 trains of 12 wagons to the Sawmill, by season 4.",
+    "It pays £150 now, and you have £910.",
+  ]
+  expect firm.books.contracts == 150
+}
+
+test "a contract that the shed couldn't take over the plan is accepted with a warning" {
+  (script, cash, reason) = each(
+    ("to sawmill", "£2,110", "the Tank takes 7, set by the 3% grade from B 0 ft to C 30 ft"),
+    ("to sawmill; sell 1", "£2,210", "the shed is empty"),
+    ("buy mogul", "£1,710", "the plan doesn't reach the Sawmill"),
+  )
+
+  expect last_reply("survey 2; {script}; accept 1").lines()[1..] == [
+    "It pays £150 now, and you have {cash}.",
+    "Warning: no engine in the shed could take the load, since {reason}.",
+  ]
+}
+
+test "only an open contract can be accepted, and a refusal changes nothing" {
+  unknown = "There's no contract with that number. Type `contracts` to see them."
+  (script, number, reason) = each(
+    ("", 2, "Contract 2 doesn't open until season 3."),
+    ("next", 2, "Contract 2 doesn't open until season 3."),
+    ("", 0, unknown),
+    ("", 12, unknown),
+    ("", Int.min_value(), unknown),
+    ("accept 1", 1, "Contract 1 has been accepted already."),
+    ("next; next; next; next", 1, "Contract 1 lapsed after season 4."),
+  )
+
+  var firm = Company(1)
+  _ = play(edit firm, script)
+  before = (play(edit firm, "report"), play(edit firm, "contracts"))
+  expect play(edit firm, "accept {number}").lines == [reason]
+  expect (play(edit firm, "report"), play(edit firm, "contracts")) == before
+}

@@ -37,6 +37,11 @@ fn explain_company(refusal: company.Refusal) -> Text {
     :already_surveyed => "That slope has been surveyed already."
     :shed_full => "The shed holds only {company.shed_size} engines. Sell one first."
     :no_such_engine => "You have no engine with that number. Type `engines` to see them."
+    :no_such_contract => "There's no contract with that number. Type `contracts` to see them."
+    :not_open_yet(contract) =>
+      "Contract {contract.number()} doesn't open until season {contract.opens}."
+    :already_accepted(contract) => "Contract {contract.number()} has been accepted already."
+    :lapsed(contract) => "Contract {contract.number()} lapsed after season {contract.due}."
   }
 }
 
@@ -147,6 +152,10 @@ fn obey(edit firm: Company, command: Command) -> List<Text> {
       reports.shed(firm)
     }
     :contracts => reports.contract_list(firm)
+    :accept(number) => {
+      contract = firm.accept(number)
+      reports.acceptance(firm, contract)
+    }
     :forecast => forecast(firm)
     :next(count) => play_seasons(edit firm, count)
     :report => reports.status(firm)

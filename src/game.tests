@@ -233,6 +233,7 @@ test "the books show each pound under its own heading" {
   books = """
       Investors' capital  £2,000
       Freight               £144
+      Contracts               £0
       Surveys               -£40
       Track                -£140
       Engines              -£200

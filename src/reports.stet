@@ -195,6 +195,7 @@ pub fn books(firm: Company) -> List<Text> {
     [
       ["Investors' capital", pounds(company.capital)],
       ["Freight", pounds(firm.books.freight)],
+      ["Contracts", pounds(firm.books.contracts)],
       ["Surveys", pounds(-firm.books.surveys)],
       ["Track", pounds(-firm.books.track)],
       ["Engines", pounds(-firm.books.engines)],
@@ -294,6 +295,7 @@ fn contract_row(firm: Company, contract: Contract) -> List<Text> {
   state: Text = match firm.state_of(contract) {
     :coming => "coming"
     :open => "open"
+    :accepted => "accepted"
     :lapsed => "lapsed"
   }
 
@@ -347,4 +349,27 @@ pub fn contract_list(firm: Company) -> List<Text> {
   }
 
   tabulate(rows, "RRLRRRL") + outlooks
+}
+
+// Why no engine in the shed could take the contract's load over the plan, if none could.
+fn obstacle(firm: Company, contract: Contract) -> Text? {
+  route = track.route_to(firm.line.pieces, firm.face, contract.town)
+    else return "the plan doesn't reach the {contract.town.title}"
+  engines = firm.shed.map(assignment => assignment.engine)
+  if engines.any(engine => contract.suits(engine, route)) { return none }
+  if engines.is_empty() { "the shed is empty" } else { best_limit(engines, route) }
+}
+
+pub fn acceptance(firm: Company, contract: Contract) -> List<Text> {
+  var lines: List<Text> = [
+    "You accepted contract {contract.number()}: {contract.trains} trains of {contract.wagons} wagons"
+      + " to the {contract.town.title}, by season {contract.due}.",
+    "It pays {pounds(contract.advance())} now, and you have {pounds(firm.cash)}.",
+  ]
+
+  if obstacle(firm, contract) is some(reason) {
+    lines.push("Warning: no engine in the shed could take the load, since {reason}.")
+  }
+
+  lines
 }
