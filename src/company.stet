@@ -49,6 +49,7 @@ pub data Outcome {
   finished_before: Size,
   shifts: List<Shift>,
   earned: Int,
+  balances: Int,  // From the contracts that were fulfilled.
   spent: Int,
   bills: Int,
 }
@@ -179,7 +180,7 @@ pub fn Company.accept(edit self, number: Int) -> Contract {
   match @state_of(contract) {
     :open => {}
     :coming => fail Refusal.not_open_yet(contract)
-    :accepted => fail Refusal.already_accepted(contract)
+    :accepted | :fulfilled | :failed => fail Refusal.already_accepted(contract)
     :lapsed => fail Refusal.lapsed(contract)
   }
 
@@ -192,7 +193,7 @@ pub fn Company.accept(edit self, number: Int) -> Contract {
 pub fn Company.play_season(edit self) -> Outcome {
   require @is_trading()
   claim @seasons_played == old @seasons_played + 1
-  claim @cash == old @cash + result.earned - result.spent - result.bills
+  claim @cash == old @cash + result.earned + result.balances - result.spent - result.bills
   claim result.bills == overheads + @shed.sum(assignment => assignment.engine.upkeep)
   claim @books.freight == old @books.freight + result.earned
     and @books.track == old @books.track + result.spent
@@ -225,6 +226,7 @@ pub fn Company.play_season(edit self) -> Outcome {
   }
 
   seasons_before = @seasons_played
+  season = @season_number()
   finished_before = @line.finished_count
   bills = @bills()
   budget = @cash - bills
@@ -232,13 +234,17 @@ pub fn Company.play_season(edit self) -> Outcome {
   proof traffic.idle_shifts_carry_nothing(shifts)
 
   var spent = traffic.haul_supplies(edit shifts, edit @line, budget, :reserved)
-  earned = traffic.haul_freight(edit shifts, @line.pieces[..finished_before], @face)
-  spent += traffic.haul_supplies(edit shifts, edit @line, budget + earned - spent, :remaining)
+  open_track = @line.pieces[..finished_before]
+  balances = traffic.haul_contracts(edit shifts, edit @orders, season, open_track, @face)
+  earned = traffic.haul_freight(edit shifts, open_track, @face)
+  takings = earned + balances
+  spent += traffic.haul_supplies(edit shifts, edit @line, budget + takings - spent, :remaining)
 
-  @cash += earned - spent - bills
+  @cash += takings - spent - bills
   @books.freight += earned
+  @books.contracts += balances
   @books.track += spent
   @books.bills += bills
   @seasons_played += 1
-  Outcome { seasons_before, finished_before, shifts, earned, spent, bills }
+  Outcome { seasons_before, finished_before, shifts, earned, balances, spent, bills }
 }

@@ -28,25 +28,39 @@ pub fn numbered(number: Int) -> Contract? {
 
 pub fn Contract.advance(self) -> Int { @fee / 4 }
 
+// What the last train brings.
+pub fn Contract.balance(self) -> Int { @fee - @advance() }
+
 // Whether the engine can take a whole load over the route.
 pub fn Contract.suits(self, engine: Engine, route: [Piece]) -> Bool {
   @wagons <= engine.limit_on(route).wagons
 }
 
-pub type State = coming | open | accepted | lapsed
+pub type State = coming | open | accepted | fulfilled | failed | lapsed
 
-pub fn State.is_over(self) -> Bool { self is :lapsed }
+pub fn State.is_over(self) -> Bool { self is :fulfilled | :failed | :lapsed }
 
-// The contracts that a company has accepted, by their position in the table.
-pub type Orders { accepted: [Bool; 11] = [false; 11] }
+// The contracts that a company has accepted, and the trains that each has run, by their position in
+// the table.
+pub type Orders { accepted: [Bool; 11] = [false; 11], trains: [Size; 11] = [0; 11] }
 
 pub fn Orders.new() -> Orders { Orders {} }
 
 pub fn Orders.has(self, contract: Contract) -> Bool { @accepted[Int(contract)] }
 
+pub fn Orders.trains_run(self, contract: Contract) -> Size { @trains[Int(contract)] }
+
 pub fn Orders.add(edit self, contract: Contract) { @accepted[Int(contract)] = true }
 
+pub fn Orders.count_trains(edit self, contract: Contract, count: Size) {
+  @trains[Int(contract)] += count
+}
+
 pub fn Orders.state_of(self, contract: Contract, season: Int) -> State {
-  if @has(contract) { return :accepted }
+  if @has(contract) {
+    if @trains_run(contract) == contract.trains { return :fulfilled }
+    return if season <= contract.due { :accepted } else { :failed }
+  }
+
   if season < contract.opens { :coming } else if season <= contract.due { :open } else { :lapsed }
 }

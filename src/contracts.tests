@@ -100,3 +100,54 @@ test "only an open contract can be accepted, and a refusal changes nothing" {
   expect play(edit firm, "accept {number}").lines == [reason]
   expect (play(edit firm, "report"), play(edit firm, "contracts")) == before
 }
+
+// The rows for contracts in the last reply's table of trains, as far as their hours.
+fn contract_trains(script: Str) -> List<Text> {
+  var firm = Company(1)
+  table_rows(play(edit firm, script), "Set by the")
+    .filter(row => row.contains("contract"))
+    .map(row => row.words().list()[..7].join(" "))
+}
+
+test "contract trains start the season after their town is joined, and the last brings the fee" {
+  var firm = Company(1)
+  spring = play(edit firm, "{sawmill}; buy mallet; buy mogul; accept 1; next")
+  expect table_rows(spring, "Set by the").all(row => row.contains("supplies"))
+  expect firm.cash == 480
+  expect listed_states(edit firm, 1) == ["accepted, 0 of 4 trains run"]
+
+  expect table_rows(play(edit firm, "next"), "Set by the") == [
+    "2 Mallet Sawmill 1 16 11 £144 18 3% grade from B 0 ft to C 30 ft",
+    "3 Mogul contract 1 4 48 44 12 3% grade from B 0 ft to C 30 ft",
+  ]
+  expect firm.cash == 784
+  expect listed_states(edit firm, 1) == ["fulfilled"]
+  expect table_rows(play(edit firm, "report"), "£2,000")[..2] == ["Freight £144", "Contracts £600"]
+
+  expect play(edit firm, "accept 1").lines == ["Contract 1 has been accepted already."]
+  _ = play(edit firm, "next; next; next")
+  expect firm.cash == 784 + 3 * (144 - 290)
+}
+
+test "of engines with equal pull, the first in the shed runs a contract's trains" {
+  expect contract_trains("{sawmill}; buy mogul; buy mogul; accept 1; next; next")
+    == ["2 Mogul contract 1 4 48 44"]
+}
+
+test "the lowest contract runs first, and trains add up across seasons" {
+  var firm = Company(1)
+  _ = play(edit firm, "{sawmill}; buy mogul; next; {quarry}; next; next; accept 2; accept 1")
+  expect firm.cash == 438
+
+  winter = play(edit firm, "next")
+  expect table_rows(winter, "Set by the").filter(row => row.starts_with("2 Mogul")) == [
+    "2 Mogul contract 1 4 48 44 12 3% grade from B 0 ft to C 30 ft",
+    "2 Mogul contract 2 3 27 66 9 4% grade from I 150 ft to K 230 ft",
+  ]
+  expect winter.lines.has("Freight earned £339. Track cost £0 and bills £200, which leaves £1,027.")
+  expect listed_states(edit firm, 2) == ["fulfilled", "accepted, 3 of 4 trains run"]
+
+  expect table_rows(play(edit firm, "next"), "Set by the")
+    .has("2 Mogul contract 2 1 9 22 9 4% grade from I 150 ft to K 230 ft")
+  expect firm.cash == 1779
+}

@@ -197,6 +197,7 @@ fn expected_trains(take firm: Company) -> List<Text> {
       totals = "{trips.size} {wagons} {trips.sum(trip => model.hours(trip.train.route))}"
       load = match cargo {
         :supplies => "supplies {totals}"
+        :contract(contract) => "contract {Int(contract) + 1} {totals}"
         :freight(town) => "{town.title} {totals} £{(wagons * model.rate(town)).with_commas()}"
       }
 

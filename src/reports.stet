@@ -99,6 +99,7 @@ fn trips_row(number: Int, engine: Engine, trips: [Trip]) -> List<Text> {
   hours = trips.sum(trip => trip.train.hours())
   (load, earned): (Text, Text) = match trips[0].cargo {
     :supplies => ("supplies", "")
+    :contract(contract) => ("contract {contract.number()}", "")
     :freight(town) => (town.title, pounds(wagons * town.rate))
   }
 
@@ -295,7 +296,9 @@ fn contract_row(firm: Company, contract: Contract) -> List<Text> {
   state: Text = match firm.state_of(contract) {
     :coming => "coming"
     :open => "open"
-    :accepted => "accepted"
+    :accepted => "accepted, {firm.orders.trains_run(contract)} of {contract.trains} trains run"
+    :fulfilled => "fulfilled"
+    :failed => "failed"
     :lapsed => "lapsed"
   }
 

@@ -1,5 +1,6 @@
-// A season's trains: supplies and freight draw on the same engine hours.
+// A season's trains: supplies, contracts and freight draw on the same engine hours.
 import ./cliff { Cliff, Town }
+import ./contracts { Contract, Orders }
 import ./track { Line, Piece }
 import ./train { Engine, Train }
 
@@ -8,7 +9,7 @@ pub type Percent = Int where 0 <= it <= 100
 // Supplies have first call on `supply_share` of this engine's hours.
 pub data Assignment { engine: Engine, supply_share: Percent = 50 }
 
-pub type Cargo = supplies | freight(Town)
+pub type Cargo = supplies | contract(Contract) | freight(Town)
 
 pub data Trip { cargo: Cargo, train: Train }
 
@@ -154,6 +155,53 @@ pub fn haul_supplies(
   }
 
   spent
+}
+
+// Returns the position of the engine with least pull, of those that can take the whole load and
+// have the hours.
+fn choose_shift(shifts: [Shift], contract: Contract, route: [Piece]) -> Int? {
+  var best: Int? = none
+  for s, shift in shifts {
+    engine = shift.assignment.engine
+    if not (contract.suits(engine, route) and shift.has_time_for(route)) { continue }
+    if best is some(at) and shifts[at].assignment.engine.pull <= engine.pull { continue }
+    best = s
+  }
+
+  best
+}
+
+// Runs as many of the wanted trains as the engines can. Returns how many ran.
+fn haul_loads(edit shifts: List<Shift>, contract: Contract, route: [Piece], wanted: Size) -> Size {
+  for count in 0..wanted {
+    s = choose_shift(shifts, contract, route) else return count
+    contract_train = Train(shifts[s].assignment.engine, route, contract.wagons)
+    shifts[s].run(Trip { cargo: :contract(contract), train: contract_train })
+  }
+
+  wanted
+}
+
+// Runs trains for each contract in hand whose town `open_track` joins, lowest number first. Returns
+// what was paid for those that it fulfilled.
+pub fn haul_contracts(
+  edit shifts: List<Shift>,
+  edit orders: Orders,
+  season: Int,
+  open_track: [Piece],
+  face: Cliff,
+) -> Int {
+  var paid = 0
+  for contract in Contract.all {
+    if orders.state_of(contract, season) is not :accepted { continue }
+    route = track.route_to(open_track, face, contract.town) else continue
+    wanted = contract.trains - orders.trains_run(contract)
+    count = haul_loads(edit shifts, contract, route, wanted)
+    orders.count_trains(contract, count)
+    if count == wanted { paid += contract.balance() }
+  }
+
+  paid
 }
 
 // The freight that's still waiting in a town.

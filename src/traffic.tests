@@ -61,3 +61,12 @@ test "a short trip that earns more for each hour goes before a long one that ear
   expect haul_freight(edit shifts, open_track, surveyed_cliff()) == 144 + 70 * plateau_trains
   expect shifts[0].trips[..3].all(trip => trip.cargo is :freight(:sawmill))
 }
+
+test "a contract's loads go to the weakest engine that can take them, until its hours run out" {
+  route = planned_line([:lengths(6, 2), :lengths(1, 3)]).pieces
+  (hours, mogul_trains) = each((32, 2), (33, 3))
+  var shifts = [Engine.mallet, :tank, :mogul].map(engine => Shift(Assignment { engine }, hours))
+  expect haul_loads(edit shifts, :one, route, wanted: 4) == 4
+  expect shifts.map(shift => loads(shift))
+    == [List.filled(4 - mogul_trains, 12), [], List.filled(mogul_trains, 12)]
+}
