@@ -41,6 +41,7 @@ pub data Books {
   track: Int = 0,
   engines: Int = 0,
   bills: Int = 0,
+  forfeits: Int = 0,
 }
 
 // What happened in one season.
@@ -52,6 +53,7 @@ pub data Outcome {
   balances: Int,  // From the contracts that were fulfilled.
   spent: Int,
   bills: Int,
+  forfeits: Int,
 }
 
 pub type Company {
@@ -64,7 +66,7 @@ pub type Company {
   pub readonly seasons_played: Size = 0,
 }
   // Every pound is in the books.
-  claim @cash + @books.surveys + @books.track + @books.engines + @books.bills
+  claim @cash + @books.surveys + @books.track + @books.engines + @books.bills + @books.forfeits
     == capital + @books.freight + @books.contracts
 
   // Each piece that has been begun was paid for once, at its full price, and no other piece was.
@@ -193,13 +195,14 @@ pub fn Company.accept(edit self, number: Int) -> Contract {
 pub fn Company.play_season(edit self) -> Outcome {
   require @is_trading()
   claim @seasons_played == old @seasons_played + 1
-  claim @cash == old @cash + result.earned + result.balances - result.spent - result.bills
+  claim @cash
+    == old @cash + result.earned + result.balances - result.spent - result.bills - result.forfeits
   claim result.bills == overheads + @shed.sum(assignment => assignment.engine.upkeep)
   claim @books.freight == old @books.freight + result.earned
     and @books.track == old @books.track + result.spent
     and @books.bills == old @books.bills + result.bills
 
-  // The crew never spends money that the season's bills need.
+  // The crew never spends money that the season's bills and forfeits need.
   claim if @cash < 0 { result.spent == 0 }
 
   // Each engine in the shed works one shift, of the season's hours.
@@ -233,11 +236,13 @@ pub fn Company.play_season(edit self) -> Outcome {
   var shifts = @shed.map(assignment => Shift(assignment, season_after(seasons_before).hours))
   proof traffic.idle_shifts_carry_nothing(shifts)
 
-  var spent = traffic.haul_supplies(edit shifts, edit @line, budget, :reserved)
+  kept_back = @orders.at_stake(season)
+  var spent = traffic.haul_supplies(edit shifts, edit @line, budget - kept_back, :reserved)
   open_track = @line.pieces[..finished_before]
   balances = traffic.haul_contracts(edit shifts, edit @orders, season, open_track, @face)
   earned = traffic.haul_freight(edit shifts, open_track, @face)
-  takings = earned + balances
+  forfeits = @orders.at_stake(season)
+  takings = earned + balances - forfeits
   spent += traffic.haul_supplies(edit shifts, edit @line, budget + takings - spent, :remaining)
 
   @cash += takings - spent - bills
@@ -245,6 +250,7 @@ pub fn Company.play_season(edit self) -> Outcome {
   @books.contracts += balances
   @books.track += spent
   @books.bills += bills
+  @books.forfeits += forfeits
   @seasons_played += 1
-  Outcome { seasons_before, finished_before, shifts, earned, balances, spent, bills }
+  Outcome { seasons_before, finished_before, shifts, earned, balances, spent, bills, forfeits }
 }

@@ -31,6 +31,8 @@ pub fn Contract.advance(self) -> Int { @fee / 4 }
 // What the last train brings.
 pub fn Contract.balance(self) -> Int { @fee - @advance() }
 
+pub fn Contract.forfeit(self) -> Int { @fee / 2 }
+
 // Whether the engine can take a whole load over the route.
 pub fn Contract.suits(self, engine: Engine, route: [Piece]) -> Bool {
   @wagons <= engine.limit_on(route).wagons
@@ -63,4 +65,12 @@ pub fn Orders.state_of(self, contract: Contract, season: Int) -> State {
   }
 
   if season < contract.opens { :coming } else if season <= contract.due { :open } else { :lapsed }
+}
+
+// What the season would end by forfeiting, if no more trains ran.
+pub fn Orders.at_stake(self, season: Int) -> Int {
+  Contract.all.sum(contract => {
+    is_short = contract.due == season and @state_of(contract, season) is :accepted
+    if is_short { contract.forfeit() } else { 0 }
+  })
 }

@@ -4,6 +4,7 @@ import ./fixtures { last_reply, play, table_rows }
 
 const sawmill = "survey 2; to sawmill"
 const quarry = "survey 3; survey 5; survey 6; to P 380; spur 3; to quarry"
+const ruin_warning = "Warning: as things stand, the money will run out this season."
 
 // The state that `contracts` gives for each of the first few.
 fn listed_states(edit firm: Company, count: Size) -> List<Text> {
@@ -150,4 +151,68 @@ test "the lowest contract runs first, and trains add up across seasons" {
   expect table_rows(play(edit firm, "next"), "Set by the")
     .has("2 Mogul contract 2 1 9 22 9 4% grade from I 150 ft to K 230 ft")
   expect firm.cash == 1779
+}
+
+test "a contract that's still short after its last season forfeits half its fee, once" {
+  var firm = Company(1)
+  _ = play(edit firm, "{sawmill}; accept 1")
+  for cash in [1820, 1814, 1808, 1502, 1496] {
+    expect not table_rows(play(edit firm, "next"), "Set by the")
+      .any(row => row.contains("contract"))
+    expect firm.cash == cash
+  }
+
+  expect listed_states(edit firm, 1) == ["failed"]
+  books = table_rows(play(edit firm, "report"), "£2,000")
+  expect books.has("Contracts £150") and books.has("Forfeits -£300")
+  expect play(edit firm, "accept 1").lines == ["Contract 1 has been accepted already."]
+}
+
+test "a contract that has failed runs no more trains" {
+  expect contract_trains("{sawmill}; accept 1; next; next; next; next; buy mogul; next").is_empty()
+}
+
+test "in a contract's last season, the crew keeps its forfeit back until it's fulfilled" {
+  (share, trains, spent, cash): (Int, List<Text>, Int, Str) = each(
+    (50, ["2 Mogul contract 1 4 48 44"], 440, "£1,092"),
+    (70, ["2 Mogul contract 1 3 36 33"], 440, "£342"),
+    (100, [], 600, "£101"),
+  )
+
+  script = "{sawmill}; buy mogul; next; next; next; accept 1; {quarry}; supply {share}; forecast"
+  expect contract_trains(script) == trains
+  expect last_reply(script).ends_with("Track cost £{spent} and bills £200, which leaves {cash}.")
+}
+
+test "the crew may spend a contract's balance and its forfeit, once it's fulfilled" {
+  var firm = Company(1)
+  _ = play(edit firm, "{sawmill}; next; next; next; buy mallet; buy mogul; accept 1; {quarry}")
+  expect firm.cash - firm.bills() == 198
+  outcome = firm.play_season()
+  expect outcome.spent > 198 - 300 + outcome.earned + 450
+}
+
+test "a forfeit can ruin the company, and the warning about money counts it" {
+  var firm = Company(1)
+  expect play(edit firm, "accept 1; next; next; next; buy mallet; buy mogul").lines
+    .has(ruin_warning)
+  expect firm.cash == 500
+
+  reply = play(edit firm, "lay 1 1; next")
+  expect reply.lines.has("Freight earned £0. Track cost £0 and bills £290, which leaves -£90.")
+  expect reply.is_last and firm.ending() == :bankrupt
+}
+
+test "accepting a contract whose forfeit would ruin the company brings the warning about money" {
+  script = "next; next; next; buy mallet; buy mogul"
+  expect not last_reply(script).contains(ruin_warning)
+  expect last_reply("{script}; accept 1").ends_with(ruin_warning)
+}
+
+test "the warning about money counts a balance that the season will bring" {
+  var firm = Company(1)
+  surveys = "survey 3; survey 4; survey 5; survey 6; survey 7"
+  _ = play(edit firm, "{sawmill}; buy mallet; sell 2; buy mallet; buy mogul; next; accept 1")
+  expect not play(edit firm, surveys).lines.has(ruin_warning)
+  expect firm.cash + 144 < firm.bills()
 }

@@ -192,7 +192,7 @@ pub fn respond(edit firm: Company, typed: Str) -> Reply {
   {
     command = commands.parse(typed) else return Reply { lines: [] }
     var lines = obey(edit firm, command)
-    if command is :survey(_) | :buy(_) | :sell(_) | :supply(_, _) | :extend(_)
+    if command is :survey(_) | :buy(_) | :sell(_) | :supply(_, _) | :extend(_) | :accept(_)
         and is_about_to_fail(firm) {
       lines.push(ruin_warning)
     }

@@ -239,6 +239,7 @@ test "the books show each pound under its own heading" {
       Track                -£140
       Engines              -£200
       Bills                -£300
+      Forfeits                £0
       Cash                £1,464
     """
   expect last_reply("survey 2; to sawmill; buy mogul; sell 2; next; next; report").contains(books)

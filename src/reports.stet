@@ -201,6 +201,7 @@ pub fn books(firm: Company) -> List<Text> {
       ["Track", pounds(-firm.books.track)],
       ["Engines", pounds(-firm.books.engines)],
       ["Bills", pounds(-firm.books.bills)],
+      ["Forfeits", pounds(-firm.books.forfeits)],
       ["Cash", pounds(firm.cash)],
     ],
     "LR",
