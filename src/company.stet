@@ -48,6 +48,7 @@ pub data Books {
 pub data Outcome {
   seasons_before: Size,
   finished_before: Size,
+  in_hand: List<Contract>,  // The contracts that were accepted and not yet over, as it began.
   shifts: List<Shift>,
   earned: Int,
   balances: Int,  // From the contracts that were fulfilled.
@@ -88,6 +89,10 @@ pub fn Company.season_number(self) -> Int { @seasons_played + 1 }
 
 pub fn Company.state_of(self, contract: Contract) -> State {
   @orders.state_of(contract, @season_number())
+}
+
+pub fn Company.contracts_that_are(self, state: State) -> List<Contract> {
+  Contract.all.filter(contract => @state_of(contract) == state)
 }
 
 pub fn resale_price(engine: Engine) -> Int { engine.price / 2 }
@@ -231,6 +236,7 @@ pub fn Company.play_season(edit self) -> Outcome {
   seasons_before = @seasons_played
   season = @season_number()
   finished_before = @line.finished_count
+  in_hand = @contracts_that_are(:accepted)
   bills = @bills()
   budget = @cash - bills
   var shifts = @shed.map(assignment => Shift(assignment, season_after(seasons_before).hours))
@@ -252,5 +258,15 @@ pub fn Company.play_season(edit self) -> Outcome {
   @books.bills += bills
   @books.forfeits += forfeits
   @seasons_played += 1
-  Outcome { seasons_before, finished_before, shifts, earned, balances, spent, bills, forfeits }
+  Outcome {
+    seasons_before,
+    finished_before,
+    in_hand,
+    shifts,
+    earned,
+    balances,
+    spent,
+    bills,
+    forfeits,
+  }
 }

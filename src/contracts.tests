@@ -216,3 +216,39 @@ test "the warning about money counts a balance that the season will bring" {
   expect not play(edit firm, surveys).lines.has(ruin_warning)
   expect firm.cash + 144 < firm.bills()
 }
+
+// What a forecast says of the contracts in hand, which `next` then has to say too.
+fn news(script: Str) -> List<Text> {
+  var firm = Company(1)
+  foretold = play(edit firm, "{script}; forecast").lines
+  expect play(edit firm, "next").lines[..foretold.size - 1] == foretold[1..]
+  foretold.filter(line => line.starts_with("Contract"))
+}
+
+test "each contract in hand gets one line, until it's over" {
+  script = "{sawmill}; buy mogul; next; {quarry}; next; next; accept 2; accept 1"
+  expect news(script) == [
+    "Contract 1 is fulfilled, and pays £450.",
+    "Contract 2 has run 3 of 4 trains, and is due by season 6. The hours ran out.",
+  ]
+  expect news("{script}; next") == ["Contract 2 is fulfilled, and pays £600."]
+  expect news("{script}; next; next").is_empty()
+}
+
+test "a town that's joined during a season wasn't open for its contract" {
+  expect news("{sawmill}; {each("", "buy mogul")}; accept 1")
+    == ["Contract 1 has run 0 of 4 trains, and is due by season 4. The Sawmill wasn't open."]
+}
+
+test "a contract that fails is given the first reason that applies" {
+  (first, last, reason) = each(
+    ("", "", "The Sawmill wasn't open."),
+    (sawmill, "", "No engine in the shed could take the load."),
+    (sawmill, "sell 1", "No engine in the shed could take the load."),
+    (sawmill, "buy mogul", "The hours ran out."),
+  )
+
+  script = "{first}; accept 1; next; next; next; {last}; {sawmill}; {quarry}; supply 100"
+  expect news(script) == ["Contract 1 has failed, and forfeits £300. {reason}"]
+  expect news("{script}; next").is_empty()
+}

@@ -155,6 +155,30 @@ fn town_news(firm: Company, outcome: Outcome) -> List<Text> {
   news
 }
 
+fn why_no_more_trains(firm: Company, outcome: Outcome, contract: Contract) -> Text {
+  route = track.route_to(firm.line.pieces[..outcome.finished_before], firm.face, contract.town)
+    else return "The {contract.town.title} wasn't open."
+  if firm.shed.any(assignment => contract.suits(assignment.engine, route)) {
+    "The hours ran out."
+  } else {
+    "No engine in the shed could take the load."
+  }
+}
+
+// Says how a contract that was in hand fared.
+fn contract_news(firm: Company, outcome: Outcome, contract: Contract) -> Text {
+  number = contract.number()
+  match firm.state_of(contract) {
+    :fulfilled => "Contract {number} is fulfilled, and pays {pounds(contract.balance())}."
+    :failed => "Contract {number} has failed, and forfeits {pounds(contract.forfeit())}."
+      + " {why_no_more_trains(firm, outcome, contract)}"
+    :accepted =>
+      "Contract {number} has run {firm.orders.trains_run(contract)} of {contract.trains} trains,"
+        + " and is due by season {contract.due}. {why_no_more_trains(firm, outcome, contract)}"
+    :coming | :open | :lapsed => panic("a contract in hand has been accepted")
+  }
+}
+
 fn work_done(firm: Company, outcome: Outcome) -> Text? {
   line = firm.line
   start = track.end_of(line.pieces[..outcome.finished_before])
@@ -183,6 +207,7 @@ pub fn season(firm: Company, outcome: Outcome) -> List<Text> {
   lines += trains_table(outcome)
   if work_done(firm, outcome) is some(text) { lines.push(text) }
   lines += town_news(firm, outcome)
+  lines += outcome.in_hand.map(contract => contract_news(firm, outcome, contract))
   lines.push(
     "Freight earned {pounds(outcome.earned)}. Track cost {pounds(outcome.spent)} and bills"
       + " {pounds(outcome.bills)}, which leaves {pounds(firm.cash)}."
