@@ -22,7 +22,8 @@ to P 380
 spur 3
 to quarry
 plan
-next 2
+next
+next
 map
 ```
 

@@ -1,6 +1,7 @@
 // Contracts, as the player meets them.
 import ./company { Company }
 import ./fixtures { last_reply, play, table_rows }
+import ./game
 
 const sawmill = "survey 2; to sawmill"
 const quarry = "survey 3; survey 5; survey 6; to P 380; spur 3; to quarry"
@@ -251,4 +252,38 @@ test "a contract that fails is given the first reason that applies" {
   script = "{first}; accept 1; next; next; next; {last}; {sawmill}; {quarry}; supply 100"
   expect news(script) == ["Contract 1 has failed, and forfeits £300. {reason}"]
   expect news("{script}; next").is_empty()
+}
+
+fn invitations(script: Str) -> List<Text> {
+  var firm = Company(1)
+  play(edit firm, script).lines.filter(line => line.contains("can be accepted"))
+}
+
+test "the status names just the contracts that can be accepted now" {
+  first =
+    "Contract 1 can be accepted now: 4 trains of 12 wagons to the Sawmill, by season 4, for £600."
+  second =
+    "Contract 2 can be accepted now: 4 trains of 9 wagons to the Quarry, by season 6, for £800."
+  expect game.opening(Company(1)).has(first)
+  expect invitations("report") == [first]
+  expect invitations("accept 1; report").is_empty()
+  expect invitations("next; next") == [first, second]
+  expect invitations("next; next; next; next; accept 3; report") == [second]
+}
+
+test "a run of seasons stops before a contract opens that could be taken over the plan" {
+  var firm = Company(1)
+  _ = play(edit firm, "{sawmill}; buy mogul; next; {quarry}; next 9")
+  expect (firm.seasons_played, firm.cash) == (2, 204)
+}
+
+test "a run of seasons stops for an engine that isn't owned, but not for a load that none can take" {
+  var firm = Company(1)
+  _ = play(edit firm, "{sawmill}; {quarry}; sell 1; next 9")
+  expect firm.season_number() == 3
+
+  // Contract 2 is still open, 3 is too long for the spur, and the plan is short of the others'
+  // towns.
+  _ = play(edit firm, "next 9")
+  expect firm.season_number() == 12
 }

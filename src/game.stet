@@ -2,6 +2,7 @@
 import ./cliff
 import ./commands { Command, Count, Mistake, Verb }
 import ./company { Company }
+import ./contracts { Contract }
 import ./drawing
 import ./manual
 import ./reports { pounds }
@@ -88,6 +89,15 @@ fn is_about_to_fail(take firm: Company) -> Bool {
   firm.ending() == :bankrupt
 }
 
+// Whether a contract opens this season, whose load some kind of engine could take over the plan.
+fn has_new_opportunity(firm: Company) -> Bool {
+  Contract.all.any(contract => {
+    contract.opens == firm.season_number()
+      and track.route_to(firm.line.pieces, firm.face, contract.town) is some(route)
+      and Engine.all.any(engine => contract.suits(engine, route))
+  })
+}
+
 // Stops early if the player has something to decide.
 fn play_seasons(edit firm: Company, count: Count) -> List<Text> {
   var lines = List<Text>()
@@ -104,6 +114,7 @@ fn play_seasons(edit firm: Company, count: Count) -> List<Text> {
     }
 
     if firm.line.planned().is_empty() and not firm.has_reached_plateau() { break }
+    if has_new_opportunity(firm) { break }
   }
 
   lines + reports.status(firm)

@@ -257,8 +257,10 @@ test "a town that the railhead has already passed brings no warning" {
 test "planned track doesn't count as progress" {
   reply = last_reply("survey 2; to sawmill; sell 1; next")
   expect reply.contains("finished 0 pieces of track. The next is waiting for 10 wagons")
-  expect reply.ends_with("The railhead is at B 0 ft, with 1200 ft to climb.")
-  expect not reply.contains("Sawmill")
+
+  (progress, _) = reply.cut_text("\nContract 1 can be accepted now")
+  expect progress.ends_with("The railhead is at B 0 ft, with 1200 ft to climb.")
+  expect not progress.contains("Sawmill")
 }
 
 test "a report says when the crew is waiting for money" {
@@ -323,6 +325,11 @@ test "the score of a game that's won is its cash" {
   var firm = Company(1)
   for slope in [2, 3, 4, 5, 6, 7, 8, 11, 12] { firm.survey(slope) }
   route = "to sawmill; to P 380; spur 3; to quarry; to E 770; spur 2; to mine; to Q 1200"
-  expect play(edit firm, "{route}; next 9; buy mogul; next 15").lines
+
+  // The runs of seasons stop as contracts 2, 4, 6 and 10 open.
+  expect play(
+    edit firm,
+    "{route}; next 9; next 7; next 3; buy mogul; next 15; next 14; next 6",
+  ).lines
     .has("The concession has ended with the line open. You win, with £{firm.cash.with_commas()}.")
 }

@@ -62,7 +62,16 @@ pub fn status(firm: Company) -> List<Text> {
     "{date(firm.seasons_played)} (season {firm.season_number()} of {company.concession_seasons}),"
       + " with {season.hours} hours for each engine.",
     "Cash {pounds(firm.cash)}, and bills of {pounds(firm.bills())} a season. {railhead(firm.line)}",
-  ]
+  ] + firm.contracts_that_are(:open).map(contract => invitation(contract))
+}
+
+fn terms(contract: Contract) -> Text {
+  "{contract.trains} trains of {contract.wagons} wagons to the {contract.town.title},"
+    + " by season {contract.due}"
+}
+
+fn invitation(contract: Contract) -> Text {
+  "Contract {contract.number()} can be accepted now: {terms(contract)}, for {pounds(contract.fee)}."
 }
 
 fn railhead(line: Line) -> Text {
@@ -391,8 +400,7 @@ fn obstacle(firm: Company, contract: Contract) -> Text? {
 
 pub fn acceptance(firm: Company, contract: Contract) -> List<Text> {
   var lines: List<Text> = [
-    "You accepted contract {contract.number()}: {contract.trains} trains of {contract.wagons} wagons"
-      + " to the {contract.town.title}, by season {contract.due}.",
+    "You accepted contract {contract.number()}: {terms(contract)}.",
     "It pays {pounds(contract.advance())} now, and you have {pounds(firm.cash)}.",
   ]
 

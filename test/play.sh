@@ -6,7 +6,8 @@ expect_text() {
   grep -qF -- "$1" out || { echo "expected '$1', but the game ended:"; tail -30 out; exit 1; }
 }
 
-# A line through all three towns wins, and the game reads nothing after its end.
+# A line through all three towns wins, and the game reads nothing after its end. Its runs of
+# seasons stop as contracts 2, 4, 6 and 10 open, but it accepts none.
 "$PROGRAM" > out <<END
 survey 2
 to sawmill
@@ -19,6 +20,7 @@ to P 380
 spur 3
 to quarry
 next 9
+next 9
 next
 survey 4
 survey 7
@@ -27,15 +29,18 @@ to E 770
 spur 2
 to mine
 next 9
+next 9
 survey 11
 survey 12
 to Q 1200
+next 24
+next 24
 next 24
 help
 END
 for town in Sawmill Quarry Mine Plateau; do expect_text "reached the $town"; done
 expect_text '10-place spur at E 770 ft'
-expect_text 'You win'
+expect_text 'You win, with £7,753.'
 if grep -q 'list the commands' out; then echo 'the game went on after its end'; exit 1; fi
 
 # Doing nothing loses.
