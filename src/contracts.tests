@@ -287,3 +287,9 @@ test "a run of seasons stops for an engine that isn't owned, but not for a load 
   _ = play(edit firm, "next 9")
   expect firm.season_number() == 12
 }
+
+test "the welcome, `help` and `rules` cover contracts" {
+  expect game.opening(Company(1)).any(line => line.contains("Type `contracts`"))
+  expect last_reply("help").contains(each("\n  contracts ", "\n  accept NUMBER "))
+  expect last_reply("rules").contains("\nCONTRACTS. ")
+}

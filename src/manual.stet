@@ -10,6 +10,7 @@ pub fn welcome() -> List<Text> {
     "RAILWAY UP THE CLIFF",
     "The investors have put up {pounds(capital)} for a line from the harbour to the plateau, {plateau_height} ft up.",
     "Get there before it runs out, and earn all you can in {concession_seasons} seasons. Track is never rebuilt.",
+    "Contracts pay well for loads that can't be split. Type `contracts` to see them before you build.",
     "Type `rules` or `help`, or begin with `survey 2`, `to sawmill` and `next`.",
   ]
 }
@@ -38,12 +39,19 @@ pub fn rules() -> List<Text> {
     one, and each trip on it takes more hours.
 
     SUPPLIES. The crew builds your plan in order, as trains bring each piece's supplies up the
-    finished track. Each season, supplies take their share of an engine's hours, then the best
-    freight is carried, and then any hours that are left go to supplies.
+    finished track. Each season, supplies take their share of an engine's hours, then contract
+    trains run, then the best freight is carried, and any hours that are left go to supplies.
 
     FREIGHT. A town is joined only by track that reaches its column at exactly its height. The
     plateau can be joined in any column. Freight that isn't carried in its season is lost.
     {tabulate(towns, "LRR").join("\n")}
+
+    CONTRACTS. A contract is for trains of an exact length, which are extra to a town's freight and
+    earn no fares. Accept it while it's open, for a quarter of the fee. There's no cancelling. Its
+    last train brings the rest. If it's still short after its last season, you keep the advance but
+    forfeit half the fee, which the crew keeps back that season. Its trains start the season after
+    the town is joined, and the lowest number runs first. Each goes to the engine with least pull
+    that can take the whole load and has the hours.
 
     MONEY. Each season costs {pounds(company.overheads)}, and the engines' upkeep. You lose if you can't pay, or
     haven't reached the plateau after {concession_seasons} seasons. Otherwise your score is your cash.
