@@ -1,5 +1,5 @@
 import ./cliff { Spot, Town }
-import ./fixtures { plan_to_plateau, sawmill_company }
+import ./fixtures { compare_with_model, plan_to_plateau, sawmill_company }
 import ./model
 import ./track { Grade, SpurColumns }
 
@@ -93,26 +93,11 @@ fn audit(before: Company, after: Company, outcome: Outcome) {
   expect after.cash == before.cash + fares - works - overheads - upkeep
 }
 
-fn compare_with_model(before: Company, after: Company, outcome: Outcome) {
-  var waybills = List<model.Waybill>()
-  for engine, shift in outcome.shifts {
-    for traffic.Trip { cargo, train: ran } in shift.trips {
-      waybills.push(model.Waybill { engine, cargo, distance: ran.route.size, wagons: ran.wagons })
-    }
-  }
-
-  expected = model.next_season(before)
-  expect waybills == expected.waybills.sorted_by(bill => bill.engine)
-  expect after.cash == expected.cash
-  expect after.line.finished_count == expected.finished_count
-  expect after.line.supplies_on_site == expected.supplies_on_site
-}
-
 fn play_checked_season(edit firm: Company) {
   before = copy firm
   outcome = firm.play_season()
   audit(before, firm, outcome)
-  compare_with_model(before, firm, outcome)
+  compare_with_model(model.next_season(before), firm, outcome)
 }
 
 test "three engines that share all four towns run the model's trains, and win" {

@@ -1,7 +1,10 @@
 // Contracts, as the player meets them.
 import ./company { Company }
-import ./fixtures { last_reply, play, table_rows }
+import ./fixtures { compare_with_model, last_reply, play, table_rows }
 import ./game
+import ./model
+import ./reports
+import ./traffic { Percent }
 
 const sawmill = "survey 2; to sawmill"
 const quarry = "survey 3; survey 5; survey 6; to P 380; spur 3; to quarry"
@@ -292,4 +295,91 @@ test "the welcome, `help` and `rules` cover contracts" {
   expect game.opening(Company(1)).any(line => line.contains("Type `contracts`"))
   expect last_reply("help").contains(each("\n  contracts ", "\n  accept NUMBER "))
   expect last_reply("rules").contains("\nCONTRACTS. ")
+}
+
+// What to type in each season, to build a line through every town that no grade over 3% limits.
+table gentle_line(season: Int) -> Str {
+  1    => "survey 2; to sawmill; buy mogul"
+  2    => "survey 3; survey 5; survey 6; to Q 390; spur 4; to quarry"
+  5    => "survey 4; survey 7; survey 8; to E 730; spur 4; to G 770; spur 4; to mine"
+  6    => "buy mallet"
+  8    => "survey 10; survey 11; survey 12; to E 830; spur 4; to R 1200"
+  11   => "sell 1; buy mallet"
+  else => ""
+}
+
+// The model keeps its own record of the contracts in hand, from the start of the game.
+data CheckedGame { firm: Company = Company(1), orders: List<model.Order> = [] }
+
+fn CheckedGame.accept(edit self, number: Int) {
+  order = model.new_order(number, @firm.season_number()) else panic("the contract is open")
+  cash_before = @firm.cash
+  _ = @firm.accept(number)
+  expect 4 * (@firm.cash - cash_before) == order.fee
+  @orders.push(order)
+}
+
+fn CheckedGame.play_season(edit self) {
+  expected = model.next_season(@firm, @orders)
+  outcome = @firm.play_season()
+  compare_with_model(expected, @firm, outcome)
+  expect reports.season(@firm, outcome).filter(line => line.starts_with("Contract"))
+    == expected.news
+  @orders = expected.orders
+}
+
+// How many seasons after it opens a contract is accepted. At 4 it has lapsed.
+type Delay = Int where 0 <= it <= 4
+
+fn CheckedGame.play_gentle_season(edit self, delays: [Delay; 11]) {
+  season = @firm.season_number()
+  for i, delay in delays {
+    if delay < 4 and season == 2 * i + 1 + delay { @accept(i + 1) }
+  }
+
+  _ = play(edit @firm, gentle_line(season))
+  @play_season()
+}
+
+test "a gentle line with long spurs fulfils all the contracts, but for the two with most trains" {
+  var checked = CheckedGame {}
+  while checked.firm.is_trading() {
+    checked.play_gentle_season([0, 0, 0, 0, 0, 4, 0, 0, 0, 4, 0])
+  }
+
+  expect checked.firm.contracts_that_are(:fulfilled)
+    == Contract.all.filter(contract => contract.trains < 20)
+  expect (checked.firm.books.contracts, checked.firm.books.forfeits) == (19_400, 0)
+}
+
+type ShedChange = replace_first(Engine) | supply(Percent) | nothing
+
+test "whenever contracts are accepted, a whole game has the model's trains, cash and news" (
+  delays: [Delay; 11],
+  changes: [ShedChange; 24],
+) {
+  var checked = CheckedGame {}
+  while checked.firm.is_trading() {
+    _ = play(edit checked.firm, match changes[checked.firm.seasons_played] {
+      :replace_first(engine) if checked.firm.cash > 2000 => "sell 1; buy {engine.name}"
+      :supply(share) => "supply {share}"
+      :replace_first(_) | :nothing => ""
+    })
+
+    checked.play_gentle_season(delays)
+  }
+}
+
+test "a forfeit in season 24 loses a game that would have been won" {
+  var checked = CheckedGame {}
+  for _ in 0..23 {
+    checked.play_gentle_season([0, 0, 0, 0, 0, 4, 4, 4, 4, 4, 4])
+  }
+
+  _ = play(edit checked.firm, "sell 1; sell 1; sell 1")
+  while checked.firm.cash > 1000 { _ = play(edit checked.firm, "buy mallet; sell 1") }
+
+  (command, ending) = each(("", company.Ending.completed), ("accept 11", company.Ending.bankrupt))
+  expect play(edit checked.firm, "{command}; next").is_last
+  expect checked.firm.ending() == ending
 }

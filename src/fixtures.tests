@@ -1,9 +1,11 @@
 // Helpers that several modules' tests share.
 import ./cliff { Cliff }
-import ./company { Company }
+import ./company { Company, Outcome }
 import ./game { Reply, respond }
+import ./model
 import ./track { Grade, Line, SpurColumns }
 import ./train { Train }
+import ./traffic
 
 pub fn surveyed_cliff(number: Int = 1) -> Cliff {
   var face = Cliff(number)
@@ -79,4 +81,18 @@ pub fn table_rows(reply: Reply, heading: Str) -> List<Text> {
   below = reply.lines[at + 1..]
   count = below.find_where(line => not line.starts_with("  ")) else below.size
   below[..count].map(line => line.words().list().join(" "))
+}
+
+pub fn compare_with_model(expected: model.Season, after: Company, outcome: Outcome) {
+  var waybills = List<model.Waybill>()
+  for engine, shift in outcome.shifts {
+    for traffic.Trip { cargo, train: ran } in shift.trips {
+      waybills.push(model.Waybill { engine, cargo, distance: ran.route.size, wagons: ran.wagons })
+    }
+  }
+
+  expect waybills == expected.waybills.sorted_by(bill => bill.engine)
+  expect after.cash == expected.cash
+  expect after.line.finished_count == expected.finished_count
+  expect after.line.supplies_on_site == expected.supplies_on_site
 }

@@ -2,6 +2,7 @@
 // calls none of the game's logic, so that one slip can't change both.
 import ./cliff { Cliff, Town }
 import ./company { Company }
+import ./contracts { Contract }
 import ./track { Piece }
 import ./traffic { Cargo }
 import ./train { Engine }
@@ -155,15 +156,45 @@ table price_and_supplies(ground: cliff.Ground) -> (Int, Int) {
   :crag   => (160, 24)
 }
 
+// First season, last season, town, trains, wagons in each, and fee.
+const contract_terms: List<(Int, Int, Town, Int, Int, Int)> = [
+  (1, 4, :sawmill, 4, 12, 600),
+  (3, 6, :quarry, 4, 9, 800),
+  (5, 8, :quarry, 6, 12, 1600),
+  (7, 10, :mine, 8, 6, 800),
+  (9, 12, :mine, 6, 9, 1600),
+  (11, 14, :plateau, 20, 4, 1600),
+  (13, 16, :plateau, 10, 9, 2400),
+  (15, 18, :mine, 10, 12, 2800),
+  (17, 20, :plateau, 12, 14, 4000),
+  (19, 22, :plateau, 30, 6, 2800),
+  (21, 24, :plateau, 10, 16, 4800),
+]
+
+// A contract in hand, which is dropped once it's settled.
+pub data Order { number: Int, last: Int, town: Town, trains_left: Int, wagons: Int, fee: Int }
+
+// Returns none unless the contract is open in that season.
+pub fn new_order(number: Int, season: Int) -> Order? {
+  (first, last, town, trains_left, wagons, fee) = contract_terms[number - 1]
+  if first <= season <= last {
+    Order { number, last, town, trains_left, wagons, fee }
+  } else {
+    none
+  }
+}
+
 // One trip, by an engine's position in the shed, over the first `distance` pieces.
 pub data Waybill { engine: Int, cargo: Cargo, distance: Int, wagons: Int }
 
 pub data Season {
   firm: Company,  // As it was when the season began.
+  orders: List<Order>,
   cash: Int,
   finished_count: Int,
   supplies_on_site: Int,
   waybills: List<Waybill> = [],
+  news: List<Text> = [],  // The report's line for each contract in hand.
 }
 
 fn Season.route(self, distance: Int) -> [Piece] { @firm.line.pieces[..distance] }
@@ -201,6 +232,55 @@ fn Season.send_supplies(edit self, engine: Int, share: Int) -> Bool {
   true
 }
 
+// Runs one train for the order, or returns why it can't.
+fn Season.send_load(edit self, order: Order) -> Text? {
+  distance = distance_to(order.town, @route(@firm.line.finished_count), @firm.face)
+    else return "The {order.town.title} wasn't open."
+
+  var obstacle = "No engine in the shed could take the load."
+  for kind in [Engine.tank, :mogul, :mallet] {
+    for engine in 0..@firm.shed.size {
+      if @firm.shed[engine].engine != kind { continue }
+      if most_wagons(kind, @route(distance)) < order.wagons { continue }
+      if @has_time(engine, distance, share: 100) {
+        cargo = Cargo.contract(Contract.all[order.number - 1])
+        @waybills.push(Waybill { engine, cargo, distance, wagons: order.wagons })
+        return none
+      }
+
+      obstacle = "The hours ran out."
+    }
+  }
+
+  obstacle
+}
+
+// Runs all of the order's trains that it can, and settles it or keeps it for the next season.
+fn Season.work_on(edit self, take order: Order) {
+  is_due = order.last == @firm.seasons_played + 1
+  name = "Contract {order.number}"
+  while order.trains_left > 0 {
+    if @send_load(order) is some(obstacle) {
+      if is_due {
+        @news.push("{name} has failed, and forfeits £{(order.fee / 2).with_commas()}. {obstacle}")
+      } else {
+        trains = contract_terms[order.number - 1].3
+        progress = "{trains - order.trains_left} of {trains} trains"
+        @news.push("{name} has run {progress}, and is due by season {order.last}. {obstacle}")
+        @orders.push(order)
+      }
+
+      return
+    }
+
+    order.trains_left -= 1
+  }
+
+  @news.push("{name} is fulfilled, and pays £{(order.fee * 3 / 4).with_commas()}.")
+  @cash += order.fee * 3 / 4
+  if is_due { @cash += order.fee / 2 }
+}
+
 // Returns whether a train ran.
 fn Season.send_freight(edit self) -> Bool {
   var choices = List<(Waybill, Int)>()
@@ -223,18 +303,25 @@ fn Season.send_freight(edit self) -> Bool {
   true
 }
 
-pub fn next_season(firm: Company) -> Season {
+pub fn next_season(firm: Company, orders: [Order] = []) -> Season {
   var season = Season {
     firm,
+    orders: [],
     cash: firm.cash - 120 - firm.shed.sum(assignment => upkeep(assignment.engine)),
     finished_count: firm.line.finished_count,
     supplies_on_site: firm.line.supplies_on_site,
+  }
+
+  // Like the bills, a forfeit is taken first. It's given back if the contract is fulfilled.
+  for order in orders {
+    if order.last == firm.seasons_played + 1 { season.cash -= order.fee / 2 }
   }
 
   for engine, assignment in firm.shed {
     while season.send_supplies(engine, assignment.supply_share) {}
   }
 
+  for order in orders.sorted_by(each_order => each_order.number) { season.work_on(order) }
   while season.send_freight() {}
   for engine in 0..firm.shed.size {
     while season.send_supplies(engine, share: 100) {}
