@@ -73,6 +73,10 @@ pub type Company {
   // Each piece that has been begun was paid for once, at its full price, and no other piece was.
   claim @books.track == @line.outlay()
 
+  // Each accepted contract that has come due was either paid in full or forfeited, exactly once.
+  claim @books.contracts == @orders.fees_paid()
+  claim @books.forfeits == @orders.fees_forfeited(@seasons_played)
+
   // All track is on surveyed ground, and gets its price and its supplies from what's really there.
   claim @line.lies_on(@face)
 
@@ -183,6 +187,21 @@ pub fn Company.set_supply_share(edit self, number: Int, share: Percent) {
 }
 
 pub fn Company.accept(edit self, number: Int) -> Contract {
+  claim succeeds
+    == (Contract.all.get(number - 1) is some(asked)
+      and not (old @orders).has(asked)
+      and asked.opens <= @seasons_played + 1 <= asked.due)
+  claim @books == Books { ..old @books, contracts: @books.contracts }
+  claim if succeeds {
+    result == Contract.all[number - 1] and 4 * (@cash - old @cash) == result.fee
+  }
+
+  // It takes on that contract alone, and counts no train.
+  claim every other: Contract {
+    @orders.has(other) == ((old @orders).has(other) or (succeeds and other.number() == number))
+      and @orders.trains_run(other) == (old @orders).trains_run(other)
+  }
+
   contract = contracts.numbered(number) else fail Refusal.no_such_contract
   match @state_of(contract) {
     :open => {}
@@ -204,6 +223,8 @@ pub fn Company.play_season(edit self) -> Outcome {
     == old @cash + result.earned + result.balances - result.spent - result.bills - result.forfeits
   claim result.bills == overheads + @shed.sum(assignment => assignment.engine.upkeep)
   claim @books.freight == old @books.freight + result.earned
+    and @books.contracts == old @books.contracts + result.balances
+    and @books.forfeits == old @books.forfeits + result.forfeits
     and @books.track == old @books.track + result.spent
     and @books.bills == old @books.bills + result.bills
 
@@ -216,16 +237,32 @@ pub fn Company.play_season(edit self) -> Outcome {
   }
 
   // Every train runs from the harbour over finished track, and so is limited by all that it passes.
-  // Freight uses only the track that was finished before the season began.
+  // Contracts and freight use only the track that was finished before the season began.
   claim every shift in result.shifts {
     every trip in shift.trips {
-      trip.brings_supplies(@line.finished()) or trip.serves_town((old @line).finished(), @face)
+      trip.brings_supplies(@line.finished())
+        or trip.serves_contract((old @line).finished(), @face)
+        or trip.serves_town((old @line).finished(), @face)
     }
   }
 
   // All the supplies that the line gained were on trips that used the engines' hours.
   claim @line.supplies_received() - (old @line).supplies_received()
     == traffic.carried(result.shifts, :supplies)
+
+  // A contract counts just the whole loads that were hauled for it, after acceptance and in time.
+  claim @orders.follows(old @orders, @seasons_played)
+  claim every contract: Contract {
+    traffic.carried(result.shifts, :contract(contract))
+      == traffic.credited(:contract(contract), old @orders, @orders)
+  }
+
+  // With no contract accepted, no train runs for one, and none brings or costs anything.
+  claim if (every contract: Contract { not @orders.has(contract) }) {
+    result.balances == 0
+      and result.forfeits == 0
+      and every contract: Contract { traffic.carried(result.shifts, :contract(contract)) == 0 }
+  }
 
   // It earns just the fares of the freight that was carried, and no town sends more than it offers.
   claim result.earned == traffic.fares(result.shifts)
@@ -248,6 +285,7 @@ pub fn Company.play_season(edit self) -> Outcome {
   balances = traffic.haul_contracts(edit shifts, edit @orders, season, open_track, @face)
   earned = traffic.haul_freight(edit shifts, open_track, @face)
   forfeits = @orders.at_stake(season)
+  proof contracts.forfeits_add_up(old @orders, @orders, season)
   takings = earned + balances - forfeits
   spent += traffic.haul_supplies(edit shifts, edit @line, budget + takings - spent, :remaining)
 

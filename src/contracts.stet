@@ -45,6 +45,9 @@ pub fn State.is_over(self) -> Bool { self is :fulfilled | :failed | :lapsed }
 // The contracts that a company has accepted, and the trains that each has run, by their position in
 // the table.
 pub type Orders { accepted: [Bool; 11] = [false; 11], trains: [Size; 11] = [0; 11] }
+  claim every contract: Contract {
+    @trains[Int(contract)] <= if @accepted[Int(contract)] { contract.trains } else { 0 }
+  }
 
 pub fn Orders.new() -> Orders { Orders {} }
 
@@ -52,13 +55,27 @@ pub fn Orders.has(self, contract: Contract) -> Bool { @accepted[Int(contract)] }
 
 pub fn Orders.trains_run(self, contract: Contract) -> Size { @trains[Int(contract)] }
 
-pub fn Orders.add(edit self, contract: Contract) { @accepted[Int(contract)] = true }
+pub fn Orders.add(edit self, contract: Contract) {
+  claim every seasons_played: Int {
+    if seasons_played < contract.due {
+      @fees_forfeited(seasons_played) == (old self).fees_forfeited(seasons_played)
+    }
+  }
+
+  @accepted[Int(contract)] = true
+}
 
 pub fn Orders.count_trains(edit self, contract: Contract, count: Size) {
+  proved require @has(contract) and @trains_run(contract) + count <= contract.trains
+
   @trains[Int(contract)] += count
 }
 
 pub fn Orders.state_of(self, contract: Contract, season: Int) -> State {
+  claim (result is :fulfilled) == (@trains_run(contract) == contract.trains)
+  claim if @has(contract) and season > contract.due { result is :fulfilled | :failed }
+  claim if result is :failed { @has(contract) and season > contract.due }
+
   if @has(contract) {
     if @trains_run(contract) == contract.trains { return :fulfilled }
     return if season <= contract.due { :accepted } else { :failed }
@@ -67,10 +84,55 @@ pub fn Orders.state_of(self, contract: Contract, season: Int) -> State {
   if season < contract.opens { :coming } else if season <= contract.due { :open } else { :lapsed }
 }
 
+fn Orders.stake_in(self, contract: Contract, season: Int) -> Int {
+  is_short = contract.due == season and @state_of(contract, season) is :accepted
+  if is_short { contract.forfeit() } else { 0 }
+}
+
 // What the season would end by forfeiting, if no more trains ran.
 pub fn Orders.at_stake(self, season: Int) -> Int {
-  Contract.all.sum(contract => {
-    is_short = contract.due == season and @state_of(contract, season) is :accepted
-    if is_short { contract.forfeit() } else { 0 }
-  })
+  claim result >= 0
+
+  Contract.all.sum(contract => @stake_in(contract, season))
+}
+
+// The same contracts are accepted, and only those that were in hand that season have run more
+// trains.
+pub spec fn Orders.follows(self, before: Orders, season: Int) -> Bool {
+  every contract: Contract {
+    @has(contract) == before.has(contract)
+      and (@trains_run(contract) == before.trains_run(contract)
+        or (before.has(contract)
+          and season <= contract.due
+          and before.trains_run(contract) < @trains_run(contract) <= contract.trains))
+  }
+}
+
+// An accepted contract has paid a quarter of its fee, or all of it once all its trains have run.
+spec fn Orders.paid_for(self, contract: Contract) -> Int {
+  if not @has(contract) { return 0 }
+  if @trains_run(contract) == contract.trains { contract.fee } else { contract.fee / 4 }
+}
+
+// It has forfeited half of its fee if it came due without running them all.
+spec fn Orders.forfeited_for(self, contract: Contract, seasons_played: Int) -> Int {
+  is_short = @has(contract) and @trains_run(contract) != contract.trains
+  if is_short and contract.due <= seasons_played { contract.fee / 2 } else { 0 }
+}
+
+pub spec fn Orders.fees_paid(self) -> Int { Contract.all.sum(contract => @paid_for(contract)) }
+
+pub spec fn Orders.fees_forfeited(self, seasons_played: Int) -> Int {
+  Contract.all.sum(contract => @forfeited_for(contract, seasons_played))
+}
+
+// A season forfeits just what's still at stake after its trains, and undoes no earlier forfeit.
+pub proof fn forfeits_add_up(before: Orders, after: Orders, season: Int) {
+  require after.follows(before, season)
+  claim after.fees_forfeited(season) == before.fees_forfeited(season - 1) + after.at_stake(season)
+
+  prove every contract: Contract {
+    after.forfeited_for(contract, season)
+      == before.forfeited_for(contract, season - 1) + after.stake_in(contract, season)
+  }
 }

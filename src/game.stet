@@ -131,6 +131,15 @@ fn obey(edit firm: Company, command: Command) -> List<Text> {
     firm.seasons_played == old firm.seasons_played and firm.line.same_progress(old firm.line)
   }
 
+  // Only `next` counts a contract's trains, only `accept` takes one on, and nothing cancels one.
+  claim every contract: Contract {
+    (command is :next(_)
+        or firm.orders.trains_run(contract) == (old firm.orders).trains_run(contract))
+      and if firm.orders.has(contract) != (old firm.orders).has(contract) {
+        firm.orders.has(contract) and command is :accept(number) and number == contract.number()
+      }
+  }
+
   match command {
     :map => drawing.draw(firm.face, firm.line)
     :survey(slope) => {
