@@ -43,6 +43,12 @@ expect_text '10-place spur at E 770 ft'
 expect_text 'You win, with £7,753.'
 if grep -q 'list the commands' out; then echo 'the game went on after its end'; exit 1; fi
 
+# One contract is fulfilled, and another fails.
+printf 'survey 2\nto sawmill\nbuy mogul\naccept 1\nnext\nnext\naccept 2\nnext\nnext\nnext\nnext\n' |
+  "$PROGRAM" > out
+expect_text 'Contract 1 is fulfilled, and pays £450.'
+expect_text "Contract 2 has failed, and forfeits £400. The Quarry wasn't open."
+
 # Doing nothing loses.
 yes next | head -30 | "$PROGRAM" --cliff 7 > out
 expect_text 'The money has run out'
@@ -57,6 +63,7 @@ expect_text 'You hand in your notice'
   for slope in $(seq 2 12); do echo "survey $slope"; done
   echo 'lay 18 0'
   for _ in $(seq 119); do printf 'spur 1\nlay 1 1\nlay 17 0\n'; done
-  printf 'spur 1\nlay 1 1\nplan\nmap\nforecast\nreport\nnext 24\nundo all\n'
+  printf 'spur 1\nlay 1 1\nplan\nmap\ncontracts\naccept 1\nforecast\nreport\nnext 24\nundo all\n'
 } | "$PROGRAM" > out
 expect_text 'The plan ends at C 1200 ft'
+expect_text 'A Tank could take contract 6'
