@@ -40,6 +40,17 @@ stretch that limited each train:
                     Mallet      11  15-place spur at P 380 ft
 ```
 
+Eleven contracts pay for loads that can't be split, and so reward a gentle line with long spurs.
+`contracts` lists their terms, and says which engines could take each over your plan:
+
+```
+A Mogul or a Mallet could take contract 2, at 22 hours a trip.
+None could take contract 3: the Mallet takes 11, set by the 15-place spur at P 380 ft.
+```
+
+`accept 2` pays a quarter of the fee at once, and the last train brings the rest. A contract that's
+still short after its last season forfeits half its fee.
+
 ## What's proved
 **Trains.** Every train fits each spur on its route, and its engine can pull it up each grade. Each
 of a season's trains runs from the harbour over finished track, and skips none of it. Freight runs to
@@ -53,7 +64,7 @@ begun.
 
 **Supplies and hours.** All the supplies in a finished piece were hauled to that piece, over finished
 track, and the line gains just as many wagons as the season's supply trains carried. An engine's
-trips, for supplies and freight together, fit in the season's hours. The search for freight finds
+trips, for supplies, contracts and freight, fit in the season's hours. The search for freight finds
 all of it on the track that's searched, and the trip that's chosen earns most for each hour. That a
 season searches all the open track is only tested.
 
@@ -63,28 +74,41 @@ earns just its fares, and no town sends more than it offers. Nothing is spent on
 that ends in debt. A game is won just when the concession ends with no debt and with finished track
 at the plateau.
 
+**Contracts.** A contract can be accepted just when it's open, and only once. It's fulfilled just when
+it has run its full count of trains. Each train that's counted carried exactly the load to the
+contract's town, after acceptance and in time, on track that was finished before the season began.
+Accepting pays a quarter of the fee, and each accepted contract that comes due has either been paid
+in full or forfeited half, exactly once. With none accepted, no wagon is carried for one, and none
+pays or costs anything. The engine that's chosen for a load has least pull of those that can take it
+and have the hours, and is the first in the shed on a tie. That a season tries every contract in
+hand, and in the right order, is only tested.
+
 **Limits.** The limit that's found for an engine on a route gets past all of that route. All of the
 stretch that's blamed is on the route, and one more wagon couldn't pass it. In a season's report,
 that's true of every train in the row. The proof stops at the row's cells, before they're laid out,
 and doesn't check their wording. Which routes `report` and `plan` describe is only tested.
 
 **Commands.** A command that's understood but refused changes nothing. Only `next` passes time, hauls
-supplies or finishes track. A survey shows just the slope that was paid for.
+supplies, finishes track or counts a contract's trains. Only `accept` takes on a contract, and nothing
+cancels one. A survey shows just the slope that was paid for.
 
-The proofs take the game's tables of prices, engines and seasons as they are, along with its sums for
-a trip's hours and a piece's supplies. They don't show that the game never crashes.
+The proofs take the game's tables of prices, engines, contracts and seasons as they are, along with
+its sums for a trip's hours and a piece's supplies. They don't show that the game never crashes.
 
 ## What's only tested
 Whole games are compared each season with a plain model, src/model.tests, which has its own numbers.
 That covers those tables and sums, and which trains run: full ones, in the right order, within each
 engine's share for supplies, and for as long as the hours and the money last. It also covers the
-tables of trains that `report`, `plan`, `forecast` and `next` print.
+tables of trains that `report`, `plan`, `forecast` and `next` print. Games with contracts are
+compared too, on cliff 1, for the forfeit that the crew keeps back and each contract's line in the
+report. Those without show that contracts make no difference until one is accepted.
 
 The spots that `to` can reach, and the warning that a plan misses a town, are compared with searches
 of all the track that could be laid.
 
-Example tests cover the map, the rest of the reports, the reasons for refusals, the warning about
-money, and that each command does what was typed. Generated commands look for crashes.
+Example tests cover the map, the rest of the reports, the reasons for refusals, the warnings about
+money and loads, where `next COUNT` stops, and that each command does what was typed. Generated
+commands look for crashes.
 
 ## What's checked as it runs
 No season is played after the game has ended, and no train unloads more than its piece still needs.
