@@ -1,7 +1,11 @@
 # Notes
 
 ## Open questions
-There are none.
+- Should a filled supply train be able to leave its emptied wagons behind, to get past a steep grade
+  or a short spur that it has just supplied? It counts as one train to its last piece, with all of its
+  wagons, so for now rules 1 and 2 apply to the whole train, all the way. After `lay 4 3` and
+  `fill on`, the Tank's first train brings 10 wagons and not 28, since it can pull only 7 up the
+  first piece.
 
 ## Rules that must always hold
 1. No train is longer, with its engine, than the shortest spur that it reverses on, and the line
@@ -17,6 +21,8 @@ There are none.
    acceptance and in time.
 9. Every accepted contract that comes due is either paid in full or forfeited, exactly once.
 10. A contract that isn't accepted makes no difference to any season's trains or cash.
+11. Each piece is paid for once, and gets no more supplies than it needs. Nothing is stockpiled.
+12. With filling off, a supply train brings only what the piece at the railhead still needs.
 
 ## Other rules
 The game's `rules`, `engines` and `contracts` commands give the prices and the main rules. These are
@@ -33,7 +39,6 @@ the rest.
 - A plan that leaves no way to join a town brings a warning, for as long as `undo` could save it.
 - A spur at the railhead already limits supply trains, since they reverse on it to reach the work.
 - A piece is paid for when its first supplies are sent, and can't be dropped after that.
-- Supplies aren't stockpiled. A train brings only what the piece at the railhead still needs.
 - The crew begins no piece with money that the season's bills need.
 - While the crew waits for money, supplies lose their share of the hours to other trains. A piece that
   the season's takings pay for may then wait a season, and is reported as waiting for supplies.
@@ -51,14 +56,27 @@ the rest.
   engine, owned or not, could take its load over the plan.
 - A game isn't saved, but the same cliff and commands always give the same game.
 
+### Filling supply trains
+- `fill on` and `fill off` are free, and hold for all engines, even those bought later. A game starts
+  with filling off. `engines` shows the setting, even if the shed is empty.
+- With filling on, a train that completes the piece at the railhead also brings all that it can for
+  the pieces that follow, in order. The last may get only part of its supplies, and is then begun.
+- It's one train to the last piece that it supplies, with all of its wagons. That gives its hours, its
+  row in the report and its limit, which counts the pieces that it finishes on the way.
+- It stops short of a piece if the trip wouldn't fit in its supply share or the hours left after
+  freight, if the crew can't yet afford the piece, or if it couldn't get there with one more wagon.
+- Like `supply`, `fill` brings the warning if the money is about to run out.
+
 ### Contracts
 - Every cliff offers the same eleven. Their loads are extra to a town's freight, and earn no fares.
 - A contract can be accepted once, in any season that it's open, and can't be cancelled. If no engine
-  in the shed could take its load over the plan, it's accepted with a warning.
+  in the shed could take its load over the plan, it's accepted with a warning. There's no warning
+  about hours.
 - A quarter of the fee is paid on acceptance, and the rest with the last train, in time for the crew
   to spend it that season.
 - Contract trains run after supplies have had their share of the hours, and before freight, from the
-  season after their town is joined. The lowest number runs all that it can, and then the next.
+  season after their town is joined. The lowest number runs all that it can, and then the next,
+  even if it can no longer be finished in time.
 - Each train goes to the engine with least pull that can take the whole load and has the hours. A tie
   goes to the first in the shed.
 - A contract that's still short after its last season's trains forfeits half its fee, with that
