@@ -322,17 +322,16 @@ pub fn Line.supplies_wanted(self) -> Int {
 }
 
 // Unloads a train at the railhead. The crew lays the next piece once all of its supplies are there.
-pub fn Line.unload(edit self, supply_train: Train) {
+// `emptied` is how many of its wagons were unloaded on the way, for earlier pieces.
+pub fn Line.unload(edit self, supply_train: Train, emptied: Size = 0) {
   require @finished_count < @pieces.size
-  require supply_train.wagons <= @supplies_wanted()
+  require 0 <= supply_train.wagons - emptied <= @supplies_wanted()
   proved require supply_train.route == @finished()
-  claim @supplies_received() == (old self).supplies_received() + supply_train.wagons
+  claim @supplies_received() == (old self).supplies_received() + supply_train.wagons - emptied
 
-  @deliveries = proof_only(
-    @deliveries + [Delivery { site: supply_train.route.size, wagons: supply_train.wagons }]
-  )
-
-  @supplies_on_site += supply_train.wagons
+  wagons = supply_train.wagons - emptied
+  @deliveries = proof_only(@deliveries + [Delivery { site: supply_train.route.size, wagons }])
+  @supplies_on_site += wagons
   if @supplies_on_site == @pieces[@finished_count].supplies() {
     @supplies_on_site = 0
     @finished_count += 1

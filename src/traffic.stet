@@ -110,9 +110,51 @@ spec fn unloaded(cargo: Cargo, before: Line, after: Line) -> Int {
   if cargo is :supplies { after.supplies_received() - before.supplies_received() } else { 0 }
 }
 
+// Whether a piece is planned at the railhead, with the hours to reach it and any money that's due.
+fn Shift.can_supply(self, line: Line, budget: Int, share: Percent) -> Bool {
+  not line.planned().is_empty()
+    and @has_time_for(line.finished(), share)
+    and payment_due(line) <= max(budget, 0)
+}
+
+// Sends one train to the railhead. If it's being filled, it goes on over each piece that it
+// finishes, to supply the next. Returns what it spent.
+fn Shift.send_supply_train(
+  edit self,
+  edit line: Line,
+  budget: Int,
+  share: Percent,
+  is_filling: Bool,
+) -> Int {
+  proved require @can_supply(line, budget, share)
+
+  engine = @assignment.engine
+  var spent = payment_due(line)
+  var supply_train = Train(engine, line.finished(), line.supplies_wanted())
+  line.unload(supply_train)
+  while is_filling and @can_supply(line, budget - spent, share) {
+    // The whole train has to get past the new piece, which may allow fewer wagons than it has.
+    longer = Train(engine, line.finished(), supply_train.wagons + line.supplies_wanted())
+    if longer.wagons <= supply_train.wagons { break }
+
+    spent += payment_due(line)
+    line.unload(longer, emptied: supply_train.wagons)
+    supply_train = longer
+  }
+
+  @run(Trip { cargo: :supplies, train: supply_train })
+  spent
+}
+
 // Sends trains to the railhead until the plan, the budget or the hours run out. Returns what it
 // spent.
-fn Shift.haul_supplies(edit self, edit line: Line, budget: Int, hours: SupplyHours) -> Int {
+fn Shift.haul_supplies(
+  edit self,
+  edit line: Line,
+  budget: Int,
+  hours: SupplyHours,
+  is_filling: Bool,
+) -> Int {
   claim 0 <= result <= max(budget, 0)
   claim result == line.outlay() - (old line).outlay()
   claim track.keeps_work(old line, line) and line.pieces == old line.pieces
@@ -127,14 +169,8 @@ fn Shift.haul_supplies(edit self, edit line: Line, budget: Int, hours: SupplyHou
   }
 
   var spent = 0
-  while not line.planned().is_empty() and @has_time_for(line.finished(), share) {
-    due = payment_due(line)
-    if due > 0 and spent + due > budget { break }
-    spent += due
-
-    supply_train = Train(@assignment.engine, line.finished(), line.supplies_wanted())
-    line.unload(supply_train)
-    @run(Trip { cargo: :supplies, train: supply_train })
+  while @can_supply(line, budget - spent, share) {
+    spent += @send_supply_train(edit line, budget - spent, share, is_filling)
   }
 
   spent
@@ -146,6 +182,7 @@ pub fn haul_supplies(
   edit line: Line,
   budget: Int,
   hours: SupplyHours,
+  is_filling: Bool = false,
 ) -> Int {
   claim 0 <= result <= max(budget, 0)
   claim result == line.outlay() - (old line).outlay()
@@ -157,7 +194,7 @@ pub fn haul_supplies(
 
   var spent = 0
   for s in 0..shifts.size {
-    spent += shifts[s].haul_supplies(edit line, budget - spent, hours)
+    spent += shifts[s].haul_supplies(edit line, budget - spent, hours, is_filling)
   }
 
   spent
