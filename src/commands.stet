@@ -17,6 +17,7 @@ pub type Command =
   | buy(Engine)
   | sell(Int)
   | supply(Percent, engine_number: Int?)
+  | fill(is_on: Bool)
   | contracts
   | accept(Int)
   | forecast
@@ -38,6 +39,7 @@ pub table Verb | usage: Str                | purpose: Str {
   buy          | "buy KIND"                | "buy a tank, a mogul or a mallet"
   sell         | "sell ENGINE"             | "sell an engine, by its number in the shed"
   supply       | "supply PERCENT [ENGINE]" | "give supplies first call on 0 to 100% of the hours"
+  fill         | "fill on, fill off"       | "choose whether supply trains fill up for the pieces that follow"
   contracts    | "contracts"               | "list the contracts, and the engines that could take each"
   accept       | "accept NUMBER"           | "take on an open contract, with a quarter of its fee paid now"
   forecast     | "forecast"                | "show what this season would bring, without playing it"
@@ -79,6 +81,8 @@ fn parse_arguments(verb: Verb, words: [Str]) -> Command? {
     (:sell, [number]) => :sell(try number.to_int())
     (:supply, [share]) => :supply(try parse_percent(share), none)
     (:supply, [share, number]) => :supply(try parse_percent(share), try number.to_int())
+    (:fill, ["on"]) => :fill(true)
+    (:fill, ["off"]) => :fill(false)
     (:contracts, []) => :contracts
     (:accept, [number]) => :accept(try number.to_int())
     (:forecast, []) => :forecast

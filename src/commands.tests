@@ -25,6 +25,10 @@ test "an argument that's missing, extra or out of range is a misuse of its comma
     "to é 100",
     "to paris",
     "supply 101",
+    "fill",
+    "fill 50",
+    "fill on 1",
+    "fill on off",
     "buy horse",
     "accept",
     "accept one",

@@ -61,6 +61,8 @@ pub type Company {
   pub readonly face: Cliff,
   pub readonly line: Line = Line(),
   pub readonly shed: List<Assignment> = [Assignment { engine: :tank }],
+  // Whether supply trains also serve the pieces that follow.
+  pub readonly is_filling: Bool = false,
   pub readonly orders: Orders = Orders(),
   pub readonly cash: Int = capital,
   pub readonly books: Books = Books {},
@@ -186,6 +188,8 @@ pub fn Company.set_supply_share(edit self, number: Int, share: Percent) {
   @shed[@shed_index(number)].supply_share = share
 }
 
+pub fn Company.set_filling(edit self, is_filling: Bool) { @is_filling = is_filling }
+
 pub fn Company.accept(edit self, number: Int) -> Contract {
   claim succeeds
     == (Contract.all.get(number - 1) is some(asked)
@@ -280,14 +284,21 @@ pub fn Company.play_season(edit self) -> Outcome {
   proof traffic.idle_shifts_carry_nothing(shifts)
 
   kept_back = @orders.at_stake(season)
-  var spent = traffic.haul_supplies(edit shifts, edit @line, budget - kept_back, :reserved)
+  var spent =
+    traffic.haul_supplies(edit shifts, edit @line, budget - kept_back, :reserved, @is_filling)
   open_track = @line.pieces[..finished_before]
   balances = traffic.haul_contracts(edit shifts, edit @orders, season, open_track, @face)
   earned = traffic.haul_freight(edit shifts, open_track, @face)
   forfeits = @orders.at_stake(season)
   proof contracts.forfeits_add_up(old @orders, @orders, season)
   takings = earned + balances - forfeits
-  spent += traffic.haul_supplies(edit shifts, edit @line, budget + takings - spent, :remaining)
+  spent += traffic.haul_supplies(
+    edit shifts,
+    edit @line,
+    budget + takings - spent,
+    :remaining,
+    @is_filling,
+  )
 
   @cash += takings - spent - bills
   @books.freight += earned

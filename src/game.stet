@@ -154,7 +154,7 @@ fn obey(edit firm: Company, command: Command) -> List<Text> {
       + [reports.plan_summary(firm.line)]
       + reports.limits(firm.face, firm.line.pieces)
       + missed_towns(firm)
-    :engines => reports.catalog() + reports.shed(firm)
+    :engines => reports.catalog() + reports.shed(firm) + [reports.filling(firm)]
     :buy(engine) => {
       firm.buy(engine)
       reports.shed(firm) + ["You bought a {engine.title}, and have {pounds(firm.cash)}."]
@@ -170,6 +170,10 @@ fn obey(edit firm: Company, command: Command) -> List<Text> {
     :supply(share, none) => {
       for number in 1..=firm.shed.size { firm.set_supply_share(number, share) }
       reports.shed(firm)
+    }
+    :fill(is_on) => {
+      firm.set_filling(is_on)
+      [reports.filling(firm)]
     }
     :contracts => reports.contract_list(firm)
     :accept(number) => {
@@ -212,7 +216,13 @@ pub fn respond(edit firm: Company, typed: Str) -> Reply {
   {
     command = commands.parse(typed) else return Reply { lines: [] }
     var lines = obey(edit firm, command)
-    if command is :survey(_) | :buy(_) | :sell(_) | :supply(_, _) | :extend(_) | :accept(_)
+    if command is :survey(_)
+          | :buy(_)
+          | :sell(_)
+          | :supply(_, _)
+          | :fill(_)
+          | :extend(_)
+          | :accept(_)
         and is_about_to_fail(firm) {
       lines.push(ruin_warning)
     }

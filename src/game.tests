@@ -333,3 +333,138 @@ test "the score of a game that's won is its cash" {
   ).lines
     .has("The concession has ended with the line open. You win, with £{firm.cash.with_commas()}.")
 }
+
+const filling_on =
+  "Filling is on: a supply train also brings what it can for the pieces that follow."
+
+const filling_off = "Filling is off: a supply train brings only what one piece needs."
+
+test "`fill` says which setting is now in force, and so does `engines`" {
+  (script, setting) = each(
+    ("fill on", filling_on),
+    ("fill on; fill on", filling_on),
+    ("fill on; fill off", filling_off),
+    ("fill off", filling_off),
+  )
+
+  expect last_reply(script) == setting
+  expect last_reply("{script}; {each("next", "sell 1", "buy mogul")}; engines").ends_with(setting)
+}
+
+expect last_reply("engines").ends_with(filling_off)
+
+test "any other form of `fill` is told how to type it, and changes nothing" {
+  var firm = Company(1)
+  _ = play(edit firm, each("fill on", "fill off"))
+  before = copy firm
+  expect play(edit firm, each("fill", "fill 50", "fill on 1", "fill off 1")).lines == [
+    "Type `fill on, fill off` to choose whether supply trains fill up for the pieces that follow.",
+  ]
+  expect (firm.is_filling, firm.cash) == (before.is_filling, before.cash)
+}
+
+// Checks that `forecast` and then `next` report these trains, this progress and this much cash.
+fn check_season(script: Str, trains: List<Text>, finished: Str, left: Str) {
+  var firm = Company(1)
+  _ = play(edit firm, script)
+  for typed in ["forecast", "next"] {
+    reply = play(edit firm, typed)
+    expect table_rows(reply, "Set by the") == trains
+    expect reply.lines.has("The crew finished {finished}")
+    expect reply.lines.any(line => line.ends_with("which leaves {left}."))
+  }
+}
+
+test "filling builds four level pieces with two trains, where it takes four without" {
+  finished = "4 pieces of track. Nothing more is planned."
+  check_season(
+    "lay 4 0; fill on",
+    trains: ["1 Tank supplies 2 40 11 28 0% grade from B 0 ft to D 0 ft"],
+    finished,
+    left: "£1,770",
+  )
+  check_season(
+    "lay 4 0; fill on; fill off",
+    trains: [
+      "1 Tank supplies 1 10 4 28 level quay",
+      "1 Tank supplies 3 30 16 28 0% grade from B 0 ft to C 0 ft",
+    ],
+    finished,
+    left: "£1,770",
+  )
+}
+
+test "filling saves trains to the sawmill, even for an engine that's bought later" {
+  (purchase, row, left) = each(
+    ("", "1 Tank supplies 9 60 74 7", "£1,520"),
+    ("sell 1; buy mallet", "1 Mallet supplies 4 60 34 18", "£760"),
+  )
+
+  script = "lay 1 3; next; fill on; {purchase}; survey 2; to sawmill"
+  check_season(
+    script,
+    trains: ["{row} 3% grade from B 0 ft to C 30 ft"],
+    finished: "6 pieces of track. Nothing more is planned.",
+    left: left,
+  )
+  expect last_reply("{script}; next").contains("reached the Sawmill")
+}
+
+test "a filled train keeps to the supply share, and later ones use the hours left over" {
+  var firm = Company(1)
+  _ = play(edit firm, "lay 4 0; fill on; supply 2")
+  outcome = firm.play_season()
+  expect outcome.shifts[0].trips.map(trip => (trip.train.wagons, trip.train.hours()))
+    == [(10, 4), (28, 6), (2, 6)]
+  expect firm.line.finished_count == 4
+}
+
+test "a filled train begins no piece with money that the bills need" {
+  check_season(
+    "buy mallet; buy mallet; sell 1; survey 2; survey 3; survey 4; survey 5; lay 4 0; fill on",
+    trains: ["1 Mallet supplies 1 20 5 72 0% grade from B 0 ft to C 0 ft"],
+    finished: "2 pieces of track. The next is waiting for £20.",
+    left: "£0",
+  )
+}
+
+test "a piece that gets part of its supplies from a filled train is paid for, and can't be dropped" {
+  script = "lay 1 3; next; next; next; survey 2; survey 3; lay 12 1; fill on"
+  check_season(
+    script,
+    trains: ["1 Tank supplies 13 91 111 7 3% grade from B 0 ft to C 30 ft"],
+    finished: "8 pieces of track. The next is waiting for 19 wagons of supplies.",
+    left: "£960",
+  )
+  expect last_reply("{script}; next").contains("Track cost £340 ")
+  expect last_reply("{script}; next; undo all").starts_with("The plan ends at L 120 ft")
+}
+
+test "a filled train stockpiles nothing for track that's planned later" {
+  finished = "1 piece of track. Nothing more is planned."
+  check_season(
+    "lay 1 0; fill on",
+    trains: ["1 Tank supplies 1 10 4 28 level quay"],
+    finished,
+    left: "£1,830",
+  )
+  check_season(
+    "lay 1 0; fill on; next; lay 1 0",
+    trains: ["1 Tank supplies 1 10 5 28 0% grade from B 0 ft to C 0 ft"],
+    finished,
+    left: "£1,660",
+  )
+}
+
+test "`fill` brings the warning if the money is about to run out" {
+  (typed, setting) = each(("fill on", filling_on), ("fill off", filling_off))
+  expect last_reply("buy mallet; buy mallet; survey 2; survey 3; {typed}")
+    == "{setting}\n{ruin_warning}"
+}
+
+test "the warning about money counts a piece that filling began sooner" {
+  // In the winter, only a filled train gets as far as the £160 cutting.
+  script = "lay 1 3; next; next; next; survey 2; survey 3; lay 12 1{"; buy mallet; sell 2".repeat(2)}; survey 4"
+  expect last_reply("{script}; fill on; next").contains(ruin_warning)
+  expect not last_reply("{script}; next").contains(ruin_warning)
+}

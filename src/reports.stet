@@ -327,6 +327,14 @@ pub fn shed(firm: Company) -> List<Text> {
   tabulate(rows, "LRR")
 }
 
+pub fn filling(firm: Company) -> Text {
+  if firm.is_filling {
+    "Filling is on: a supply train also brings what it can for the pieces that follow."
+  } else {
+    "Filling is off: a supply train brings only what one piece needs."
+  }
+}
+
 fn contract_row(firm: Company, contract: Contract) -> List<Text> {
   state: Text = match firm.state_of(contract) {
     :coming => "coming"
