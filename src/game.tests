@@ -468,3 +468,8 @@ test "the warning about money counts a piece that filling began sooner" {
   expect last_reply("{script}; fill on; next").contains(ruin_warning)
   expect not last_reply("{script}; next").contains(ruin_warning)
 }
+
+test "`help` and `rules` cover filling" {
+  expect last_reply("help").contains("\n  fill on, fill off ")
+  expect last_reply("rules").contains("\nFILLING. ")
+}

@@ -42,6 +42,12 @@ pub fn rules() -> List<Text> {
     finished track. Each season, supplies take their share of an engine's hours, then contract
     trains run, then the best freight is carried, and any hours that are left go to supplies.
 
+    FILLING. A supply train brings only what one piece needs, until you type `fill on`. Then a train
+    that completes a piece also brings all it can for those that follow. Each is paid for with its
+    first supplies, and can't be dropped after that. It counts as one train to the last of them, so
+    all of its wagons have to get past the pieces before. It stops short of a piece that it hasn't
+    the hours to reach, or that the crew can't yet afford. `fill off` goes back to one piece a train.
+
     FREIGHT. A town is joined only by track that reaches its column at exactly its height. The
     plateau can be joined in any column. Freight that isn't carried in its season is lost.
     {tabulate(towns, "LRR").join("\n")}
