@@ -54,6 +54,11 @@ test "a line that pays its way but stops short loses the concession" {
   expect firm.ending() == :unfinished and firm.seasons_played == concession_seasons
 }
 
+fn supplies_in(line: Line, site: Int) -> Int {
+  if site < line.finished_count { return line.pieces[site].supplies() }
+  if site == line.finished_count { line.supplies_on_site } else { 0 }
+}
+
 // Checks a season against its trains' waybills, as an auditor would.
 fn audit(before: Company, after: Company, outcome: Outcome) {
   expect after.line.pieces == before.line.pieces
@@ -77,17 +82,24 @@ fn audit(before: Company, after: Company, outcome: Outcome) {
     fares += wagons * town.rate
   }
 
-  var works = 0
-  for site in before.line.finished_count..after.line.pieces.size {
+  // Working back from the far end, `surplus` is what trains must have left at earlier pieces.
+  var works = 0, surplus = 0
+  for site in reverse before.line.finished_count..after.line.pieces.size {
     piece = after.line.pieces[site]
-    waiting = if site == before.line.finished_count { before.line.supplies_on_site } else { 0 }
+    waiting = supplies_in(before.line, site)
+    gained = supplies_in(after.line, site) - waiting
     hauled = trips
       .filter(trip => trip.cargo is :supplies and trip.train.route == after.line.pieces[..site])
       .sum(trip => trip.train.wagons)
-    expect (site < after.line.finished_count) == (waiting + hauled == piece.supplies())
-    expect hauled == 0 or site <= after.line.finished_count
-    if waiting == 0 and hauled > 0 { works += piece.price() }
+    surplus += hauled - gained
+    expect surplus == 0 or (before.is_filling and surplus > 0)
+    expect waiting + gained <= piece.supplies()
+    expect (site < after.line.finished_count) == (waiting + gained == piece.supplies())
+    expect hauled == 0 or gained > 0
+    if waiting == 0 and gained > 0 { works += piece.price() }
   }
+
+  expect surplus == 0
 
   upkeep = before.shed.sum(assignment => assignment.engine.upkeep)
   expect after.cash == before.cash + fares - works - overheads - upkeep
@@ -134,5 +146,45 @@ test "every season of a whole game passes an audit, and runs the model's trains"
   plan_to_plateau(edit firm, grade, columns)
   firm.buy(second_engine)
   firm.set_supply_share(2, share)
+  while firm.is_trading() { play_checked_season(edit firm) }
+}
+
+test "a whole game passes too, whichever seasons it fills its supply trains in" (
+  number: Int,
+  grade: Grade,
+  columns: SpurColumns,
+  second_engine: Engine,
+  shares: [Percent; 2],
+  settings: [Bool; 24],
+) {
+  var firm = Company(number)
+  plan_to_plateau(edit firm, grade, columns)
+  firm.buy(second_engine)
+  for i, share in shares { firm.set_supply_share(i + 1, share) }
+  while firm.is_trading() {
+    firm.set_filling(settings[firm.seasons_played])
+    play_checked_season(edit firm)
+  }
+}
+
+test "filled trains are the model's on any mix of grades and spurs" (
+  number: Int,
+  shapes: List<track.Shape>,
+  engine: Engine,
+  share: Percent,
+) {
+  var firm = Company(number)
+  for slope in 2..=6 { firm.survey(slope) }
+  for shape in shapes {
+    firm.extend(match shape {
+      :length(grade) => :lay(1, grade)
+      :spur(columns) => :spur(columns)
+    }) catch _ {}
+  }
+
+  _ = firm.sell(1)
+  firm.buy(engine)
+  firm.set_supply_share(1, share)
+  firm.set_filling(true)
   while firm.is_trading() { play_checked_season(edit firm) }
 }

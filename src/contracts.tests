@@ -352,7 +352,7 @@ test "a gentle line with long spurs fulfils all the contracts, but for the two w
   expect (checked.firm.books.contracts, checked.firm.books.forfeits) == (19_400, 0)
 }
 
-type ShedChange = replace_first(Engine) | supply(Percent) | nothing
+type ShedChange = replace_first(Engine) | supply(Percent) | fill(Bool) | nothing
 
 test "whenever contracts are accepted, a whole game has the model's trains, cash and news" (
   delays: [Delay; 11],
@@ -363,6 +363,7 @@ test "whenever contracts are accepted, a whole game has the model's trains, cash
     _ = play(edit checked.firm, match changes[checked.firm.seasons_played] {
       :replace_first(engine) if checked.firm.cash > 2000 => "sell 1; buy {engine.name}"
       :supply(share) => "supply {share}"
+      :fill(is_on) => if is_on { "fill on" } else { "fill off" }
       :replace_first(_) | :nothing => ""
     })
 

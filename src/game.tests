@@ -224,6 +224,10 @@ test "every limit that a whole game prints is the one that the model finds" (
     expect table_rows(play(edit firm, "plan"), "Limited by the")
       == expected_limits(firm.line.pieces, firm.face)
 
+    var filled = copy firm
+    expect table_rows(play(edit filled, "fill on; forecast"), "Set by the")
+      == expected_trains(filled)
+
     trains = expected_trains(firm)
     expect table_rows(play(edit firm, "forecast"), "Set by the") == trains
     expect table_rows(play(edit firm, "next"), "Set by the") == trains

@@ -204,27 +204,48 @@ fn Season.has_time(self, engine: Int, distance: Int, share: Int) -> Bool {
   100 * (used + hours(@route(distance))) <= share * [200, 240, 200, 120][@firm.seasons_played % 4]
 }
 
-// Returns whether a train ran.
+// The money and the wagons that are still needed to finish the first `count` pieces.
+fn Season.needs(self, count: Int) -> (Int, Int) {
+  var price = 0, wanted = 0
+  for site in @finished_count..count {
+    on_site = if site == @finished_count { @supplies_on_site } else { 0 }
+    wanted -= on_site
+    for i, ground in @firm.line.pieces[site].grounds {
+      if on_site == 0 { price += (i + 1) * price_and_supplies(ground).0 }
+      wanted += price_and_supplies(ground).1
+    }
+  }
+
+  (price, wanted)
+}
+
+// Tries a train to each piece that it may supply, and runs the one with most wagons. Returns
+// whether a train ran.
 fn Season.send_supplies(edit self, engine: Int, share: Int) -> Bool {
-  distance = @finished_count
-  piece = @firm.line.pieces.get(distance) else return false
-  if not @has_time(engine, distance, share) { return false }
+  kind = @firm.shed[engine].engine
+  var choices = List<Waybill>()
+  for distance in @finished_count..@firm.line.pieces.size {
+    on_the_way = @needs(distance).1
+    if on_the_way > (if @firm.is_filling { pull(kind) } else { 0 }) { break }
 
-  var price = 0, wanted = -@supplies_on_site
-  for i, ground in piece.grounds {
-    price += (i + 1) * price_and_supplies(ground).0
-    wanted += price_and_supplies(ground).1
+    (price, wanted) = @needs(distance + 1)
+    wagons = min(wanted, most_wagons(kind, @route(distance)))
+    if wagons > on_the_way
+        and @has_time(engine, distance, share)
+        and (price == 0 or price <= @cash) {
+      choices.push(Waybill { engine, cargo: :supplies, distance, wagons })
+    }
   }
 
-  if @supplies_on_site == 0 {
-    if price > @cash { return false }
-    @cash -= price
-  }
-
-  wagons = min(wanted, most_wagons(@firm.shed[engine].engine, @route(distance)))
-  @waybills.push(Waybill { engine, cargo: :supplies, distance, wagons })
-  @supplies_on_site += wagons
-  if wagons == wanted {
+  best = choices.max_by(bill => bill.wagons) else return false
+  (price, wanted) = @needs(best.distance + 1)
+  on_the_way = @needs(best.distance).1
+  @waybills.push(best)
+  @cash -= price
+  if best.distance > @finished_count { @supplies_on_site = 0 }
+  @finished_count = best.distance
+  @supplies_on_site += best.wagons - on_the_way
+  if best.wagons == wanted {
     @supplies_on_site = 0
     @finished_count += 1
   }
