@@ -140,6 +140,13 @@ fn obey(edit firm: Company, command: Command) -> List<Text> {
       }
   }
 
+  // `fill` is free and does as it's told, and no other command changes the setting.
+  claim if command is :fill(is_on) {
+    succeeds and firm.is_filling == is_on and firm.cash == old firm.cash
+  } else {
+    firm.is_filling == old firm.is_filling
+  }
+
   match command {
     :map => drawing.draw(firm.face, firm.line)
     :survey(slope) => {

@@ -140,6 +140,12 @@ pub type Line {
     if site > @finished_count { hauled_to(site, @deliveries) == 0 }
   }
 
+  // No piece can be built without supplies.
+  claim every piece in @pieces { piece.supplies() > 0 }
+
+  // Nothing is stockpiled: what waits at the railhead is less than the piece there needs.
+  claim if @supplies_on_site > 0 { @supplies_on_site < @pieces[@finished_count].supplies() }
+
   claim every method { keeps_work(old self, self) }
 
 // Finished track is never changed or taken up, and nor is a piece that the crew has begun.
@@ -325,7 +331,7 @@ pub fn Line.supplies_wanted(self) -> Int {
 // `emptied` is how many of its wagons were unloaded on the way, for earlier pieces.
 pub fn Line.unload(edit self, supply_train: Train, emptied: Size = 0) {
   require @finished_count < @pieces.size
-  require 0 <= supply_train.wagons - emptied <= @supplies_wanted()
+  proved require 0 <= supply_train.wagons - emptied <= @supplies_wanted()
   proved require supply_train.route == @finished()
   claim @supplies_received() == (old self).supplies_received() + supply_train.wagons - emptied
 

@@ -127,6 +127,27 @@ fn Shift.send_supply_train(
   is_filling: Bool,
 ) -> Int {
   proved require @can_supply(line, budget, share)
+  claim 0 <= result <= max(budget, 0)
+  claim result == line.outlay() - (old line).outlay()
+  claim track.keeps_work(old line, line) and line.pieces == old line.pieces
+  claim @adds_to(old self, trip => trip.brings_supplies(line.finished()))
+  claim every cargo: Cargo {
+    @carried(cargo) == (old self).carried(cargo) + unloaded(cargo, old line, line)
+  }
+
+  // It's one train, to the last piece that it supplies, and it keeps to its share of the hours.
+  claim @trips.size == (old @trips).size + 1
+  claim @trips.last() is some(trip) and trip.train.route.size == line.begun_count() - 1
+  claim 100 * @hours_used <= share * @hours
+
+  // With filling off, it supplies just the piece at the railhead.
+  claim if not is_filling { line.begun_count() == (old line).finished_count + 1 }
+
+  // With it on, only the plan, the hours, the money or the track stops it bringing one more wagon.
+  claim if is_filling and (old self).can_supply(line, budget - result, share) {
+    @trips.last() is some(trip)
+      and trip.train.wagons >= @assignment.engine.limit_on(line.finished()).wagons
+  }
 
   engine = @assignment.engine
   var spent = payment_due(line)
