@@ -49,6 +49,11 @@ printf 'survey 2\nto sawmill\nbuy mogul\naccept 1\nnext\nnext\naccept 2\nnext\nn
 expect_text 'Contract 1 is fulfilled, and pays £450.'
 expect_text "Contract 2 has failed, and forfeits £400. The Quarry wasn't open."
 
+# Filled trains build four level pieces in two trips.
+printf 'lay 4 0\nfill on\nnext\n' | "$PROGRAM" > out
+expect_text 'Filling is on'
+expect_text '1 Tank  supplies       2      40     11'
+
 # Doing nothing loses.
 yes next | head -30 | "$PROGRAM" --cliff 7 > out
 expect_text 'The money has run out'
@@ -59,11 +64,14 @@ expect_text "That isn't a command"
 expect_text 'You hand in your notice'
 
 # The longest line that fits on the face climbs just 10 ft after each of its 120 spurs.
-{
-  for slope in $(seq 2 12); do echo "survey $slope"; done
-  echo 'lay 18 0'
-  for _ in $(seq 119); do printf 'spur 1\nlay 1 1\nlay 17 0\n'; done
-  printf 'spur 1\nlay 1 1\nplan\nmap\ncontracts\naccept 1\nforecast\nreport\nnext 24\nundo all\n'
-} | "$PROGRAM" > out
-expect_text 'The plan ends at C 1200 ft'
-expect_text 'A Tank could take contract 6'
+for setting in off on; do
+  {
+    for slope in $(seq 2 12); do echo "survey $slope"; done
+    echo "fill $setting"
+    echo 'lay 18 0'
+    for _ in $(seq 119); do printf 'spur 1\nlay 1 1\nlay 17 0\n'; done
+    printf 'spur 1\nlay 1 1\nplan\nmap\ncontracts\naccept 1\nforecast\nreport\nnext 24\nundo all\n'
+  } | "$PROGRAM" > out
+  expect_text 'The plan ends at C 1200 ft'
+  expect_text 'A Tank could take contract 6'
+done
