@@ -40,6 +40,10 @@ stretch that limited each train:
                     Mallet      11  15-place spur at P 380 ft
 ```
 
+A supply train brings only what one piece needs. After `fill on`, a train that completes a piece also
+brings all it can for those that follow, which saves hours but commits money sooner. It runs on over
+the pieces that it finishes, so their grades and spurs limit it too. `fill off` turns that off again.
+
 Eleven contracts pay for loads that can't be split, and so reward a gentle line with long spurs.
 `contracts` lists their terms, and says which engines could take each over your plan:
 
@@ -67,6 +71,13 @@ track, and the line gains just as many wagons as the season's supply trains carr
 trips, for supplies, contracts and freight, fit in the season's hours. The search for freight finds
 all of it on the track that's searched, and the trip that's chosen earns most for each hour. That a
 season searches all the open track is only tested.
+
+**Filling.** No piece gets more supplies than it needs, and nothing is stockpiled. Each supply train
+counts once, as a train to the last piece that it supplies, and all of its wagons can get there. One
+that isn't being filled supplies just the piece at the railhead. One that is, and has the hours and
+the money to supply more of the plan, stops only if the track wouldn't allow one more wagon. `fill`
+is free, and no other command changes the setting. That a season's trains follow the setting, and how
+they judge the hours and the money for another piece, is only tested.
 
 **Money.** The cash always agrees with the books. Each piece that's begun is paid for once, at the
 price of its ground, and no other piece is. Surveys, engines and bills cost their set prices. Freight
@@ -101,7 +112,8 @@ That covers those tables and sums, and which trains run: full ones, in the right
 engine's share for supplies, and for as long as the hours and the money last. It also covers the
 tables of trains that `report`, `plan`, `forecast` and `next` print. Games with contracts are
 compared too, on cliff 1, for the forfeit that the crew keeps back and each contract's line in the
-report. Those without show that contracts make no difference until one is accepted.
+report. Those without show that contracts make no difference until one is accepted. Both kinds of
+game are compared with filling off, and with it turned on and off between seasons.
 
 The spots that `to` can reach, and the warning that a plan misses a town, are compared with searches
 of all the track that could be laid.
@@ -111,4 +123,4 @@ money and loads, where `next COUNT` stops, and that each command does what was t
 commands look for crashes.
 
 ## What's checked as it runs
-No season is played after the game has ended, and no train unloads more than its piece still needs.
+No season is played after the game has ended.
