@@ -66,18 +66,12 @@ on surveyed ground, and records the ground that's really there. For a length, th
 it ends, and the plateau needs no survey. No command changes or takes up a piece that's finished or
 begun.
 
-**Supplies and hours.** All the supplies in a finished piece were hauled to that piece, over finished
-track, and the line gains just as many wagons as the season's supply trains carried. An engine's
-trips, for supplies, contracts and freight, fit in the season's hours. The search for freight finds
-all of it on the track that's searched, and the trip that's chosen earns most for each hour. That a
-season searches all the open track is only tested.
+**Supplies.** All the supplies in a finished piece were hauled to that piece, over finished track. The
+crew receives exactly what the season's supply trains carried. No piece gets more than it needs, and
+nothing is stockpiled. Each supply train counts once, as a train to the last piece that it supplies,
+and all of its wagons can get there.
 
-**Filling.** No piece gets more supplies than it needs, and nothing is stockpiled. Each supply train
-counts once, as a train to the last piece that it supplies, and all of its wagons can get there. One
-that isn't being filled supplies just the piece at the railhead. One that is, and has the hours and
-the money to supply more of the plan, stops only if the track wouldn't allow one more wagon. `fill`
-is free, and no other command changes the setting. That a season's trains follow the setting, and how
-they judge the hours and the money for another piece, is only tested.
+**Hours.** An engine's trips, for supplies, contracts and freight together, fit in the season's hours.
 
 **Money.** The cash always agrees with the books. Each piece that's begun is paid for once, at the
 price of its ground, and no other piece is. Surveys, engines and bills cost their set prices. Freight
@@ -89,22 +83,33 @@ at the plateau.
 it has run its full count of trains. Each train that's counted carried exactly the load to the
 contract's town, after acceptance and in time, on track that was finished before the season began.
 Accepting pays a quarter of the fee, and each accepted contract that comes due has either been paid
-in full or forfeited half, exactly once. With none accepted, no wagon is carried for one, and none
-pays or costs anything. The engine that's chosen for a load has least pull of those that can take it
-and have the hours, and is the first in the shed on a tie. That a season tries every contract in
-hand, and in the right order, is only tested.
+in full or forfeited half, exactly once. Until one is accepted, they move no wagons or money.
 
-**Limits.** The limit that's found for an engine on a route gets past all of that route. All of the
-stretch that's blamed is on the route, and one more wagon couldn't pass it. In a season's report,
-that's true of every train in the row. The proof stops at the row's cells, before they're laid out,
-and doesn't check their wording. Which routes `report` and `plan` describe is only tested.
+**Choosing trains.** Three rules are proved, but only for choosing a single train:
+- The freight trip that's chosen earns most for each hour, of those that an engine has time for.
+- A contract's load goes to the engine with least pull that can take it and has the hours. A tie goes
+  to the first in the shed.
+- With filling off, a supply train serves just the piece at the railhead. With it on, the train brings
+  all that the track allows, unless the plan, the hours or the money run out first.
+
+That a season follows these rules, and runs every train that it should, is only tested. So is how a
+filled train decides that its hours or money have run out.
+
+**Limits.** An engine can take its limit of wagons over the whole route. All of the stretch that's
+blamed is on that route, and one more wagon couldn't pass it. In a season's report, the limit and the
+stretch that are worked out for a row are true of every train in it. Which routes `report` and `plan`
+describe is only tested.
 
 **Commands.** A command that's understood but refused changes nothing. Only `next` passes time, hauls
 supplies, finishes track or counts a contract's trains. Only `accept` takes on a contract, and nothing
-cancels one. A survey shows just the slope that was paid for.
+cancels one. `fill` is free, and no other command changes the setting. A survey uncovers just the
+slope that was paid for. After many commands, the game tries out the coming season to see whether to
+warn about money. That this trial leaves the real game alone is only tested.
 
-The proofs take the game's tables of prices, engines, contracts and seasons as they are, along with
-its sums for a trip's hours and a piece's supplies. They don't show that the game never crashes.
+**Where the proofs stop.** They cover what the game works out, but not how it reads what you type, or
+the words, figures and map that it prints. They take its tables of prices, engines, contracts and
+seasons as they are, along with its sums for a trip's hours and a piece's supplies. They don't show
+that the game never crashes.
 
 ## What's only tested
 Whole games are compared each season with a plain model, src/model.tests, which has its own numbers.
