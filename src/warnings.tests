@@ -1,6 +1,8 @@
 // Warnings, as the player meets them.
+import ./commands { Verb }
 import ./company { Company }
 import ./fixtures { play }
+import ./model
 
 const sawmill = "survey 2; to sawmill"
 const overspent = "buy mallet; buy mallet; survey 2; survey 3"
@@ -27,4 +29,105 @@ test "every form of `undo` warns that the money will run out, even with nothing 
   }
 
   expect play(edit firm, "next").is_last and firm.cash == -10
+}
+
+// What may follow each verb, with commas between the choices. A new verb has to be listed here, and
+// so has its warnings checked.
+table arguments(verb: Verb) -> Str {
+  :survey                                => "3,4,9"
+  :lay                                   => "1 1,4 6"
+  :to                                    => "sawmill,quarry,P 380,Q 1200"
+  :spur                                  => "1,3"
+  :undo                                  => ",2,all"
+  :buy                                   => "tank,mogul,mallet"
+  :sell                                  => "1,2"
+  :supply                                => "0,100,70 2"
+  :fill                                  => "on,off"
+  :accept                                => "1,2,3,10,11"
+  :next                                  => ",2,24"
+  :map or :plan or :engines or :forecast => ""
+  :contracts or :report                  => ""
+  :rules or :help or :quit               => ""
+}
+
+fn sample_commands() -> List<Text> {
+  Verb.all.flat_map(verb => arguments(verb).split(',').map(words => "{verb.name} {words}"))
+}
+
+// Games in which something is about to be lost, or soon could be.
+const close_calls: List<Text> = [
+  "lay 4 6",
+  "{overspent}; lay 2 1",
+  "{sawmill}; next; survey 3; lay 11 1; supply 95; next; buy mallet; survey 4; survey 5; survey 6",
+]
+
+// The warnings for the towns that the plan would lose, by a search of all the track that could
+// follow.
+fn towns_at_stake(firm: Company) -> List<Text> {
+  begun = firm.line.pieces[..firm.line.begun_count()]
+  firm.face.platforms
+    .filter(platform => {
+      not model.can_ever_join(platform, firm.line.pieces, firm.face)
+        and model.can_ever_join(platform, begun, firm.face)
+    })
+    .map(
+      lost => "Warning: the plan misses the {lost.town.title}, at {lost.spot.label()}, for good."
+    )
+}
+
+// The warnings for what's really lost by typing `next`.
+fn lost_by_next(take firm: Company) -> List<Text> {
+  var warnings = List<Text>()
+  _ = play(edit firm, "next")
+  if firm.cash < 0 { warnings.push(ruin_warning) }
+  warnings
+}
+
+fn is_same_game(a: Company, b: Company) -> Bool {
+  (a.face, a.shed, a.is_filling, a.orders) == (b.face, b.shed, b.is_filling, b.orders)
+    and (a.cash, a.books, a.seasons_played) == (b.cash, b.books, b.seasons_played)
+    and a.line.pieces == b.line.pieces
+    and a.line.finished_count == b.line.finished_count
+    and a.line.supplies_on_site == b.line.supplies_on_site
+}
+
+// Which warnings are due goes by what the command changed, and not by which command it was.
+fn check_reply(edit firm: Company, typed: Str) {
+  before = copy firm
+  reply = play(edit firm, typed)
+  var due = List<Text>()
+  if firm.is_trading() { due = towns_at_stake(firm) + lost_by_next(firm) }
+
+  // Each warning is true, and they come once each, in order.
+  given = reply.lines.filter(line => line.starts_with("Warning") and not line.contains("no engine"))
+  expect given == due.filter(warning => given.has(warning))
+
+  if firm.line.pieces != before.line.pieces { expect given == due }
+  if not is_same_game(firm, before) {
+    for warning in due {
+      expect given.has(warning) or not warning.contains("as things stand")
+    }
+  }
+}
+
+test "at a close call, each command warns of just what would be lost" {
+  var start = Company(1)
+  _ = play(edit start, each(close_calls))
+  for typed in sample_commands() {
+    var firm = copy start
+    check_reply(edit firm, typed)
+  }
+}
+
+test "whatever is typed after a close call, each reply warns of just what would be lost" (
+  start: u8,
+  picks: List<u8>,
+) {
+  var firm = Company(1)
+  _ = play(edit firm, close_calls[start % close_calls.size])
+  samples = sample_commands()
+  for pick in picks {
+    if not firm.is_trading() { break }
+    check_reply(edit firm, samples[pick % samples.size])
+  }
 }
