@@ -36,7 +36,6 @@ the rest.
   and needs no survey.
 - `to` puts its steeper lengths first, except that the last length to the plateau always climbs.
 - A spur that crosses a town doesn't join it, though the map draws it through the town.
-- A plan that leaves no way to join a town brings a warning, for as long as `undo` could save it.
 - A spur at the railhead already limits supply trains, since they reverse on it to reach the work.
 - A piece is paid for when its first supplies are sent, and can't be dropped after that.
 - The crew begins no piece with money that the season's bills need.
@@ -56,6 +55,12 @@ the rest.
   engine, owned or not, could take its load over the plan.
 - A game isn't saved, but the same cliff and commands always give the same game.
 
+### Warnings
+- `lay`, `to`, `spur`, `undo` and `plan` warn of each town that the plan leaves no way to join, for as
+  long as `undo` could save it.
+- `survey`, `lay`, `to`, `spur`, `undo`, `buy`, `sell`, `supply`, `fill`, `accept` and `next` warn if
+  the money is about to run out, even if they change nothing. A refusal brings no warning.
+
 ### Filling supply trains
 - `fill on` and `fill off` are free, and hold for all engines, even those bought later. A game starts
   with filling off. `engines` shows the setting, even if the shed is empty.
@@ -65,7 +70,6 @@ the rest.
   row in the report and its limit, which counts the pieces that it finishes on the way.
 - It stops short of a piece if the trip wouldn't fit in its supply share or the hours left after
   freight, if the crew can't yet afford the piece, or if it couldn't get there with one more wagon.
-- Like `supply`, `fill` brings the warning if the money is about to run out.
 
 ### Contracts
 - Every cliff offers the same eleven. Their loads are extra to a town's freight, and earn no fares.

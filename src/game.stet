@@ -207,7 +207,15 @@ fn undo(edit firm: Company, count: Size) -> List<Text> {
     lines.push("The crew has begun that piece, so it stays.")
   }
 
-  lines
+  lines + missed_towns(firm)
+}
+
+// Whether a command can change what the coming season brings. `next` looks ahead for itself.
+table affects_coming_season(command: Command) -> Bool {
+  :survey(_) or :extend(_) or :undo(_) or :undo_all              => true
+  :buy(_) or :sell(_) or :supply(_, _) or :fill(_) or :accept(_) => true
+  :map or :plan or :engines or :contracts or :forecast           => false
+  :next(_) or :report or :rules or :help or :quit                => false
 }
 
 pub fn opening(firm: Company) -> List<Text> {
@@ -223,16 +231,7 @@ pub fn respond(edit firm: Company, typed: Str) -> Reply {
   {
     command = commands.parse(typed) else return Reply { lines: [] }
     var lines = obey(edit firm, command)
-    if command is :survey(_)
-          | :buy(_)
-          | :sell(_)
-          | :supply(_, _)
-          | :fill(_)
-          | :extend(_)
-          | :accept(_)
-        and is_about_to_fail(firm) {
-      lines.push(ruin_warning)
-    }
+    if affects_coming_season(command) and is_about_to_fail(firm) { lines.push(ruin_warning) }
 
     Reply { lines, is_last: command is :quit or not firm.is_trading() }
   } catch e {
