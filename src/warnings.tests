@@ -1,14 +1,28 @@
 // Warnings, as the player meets them.
 import ./commands { Verb }
 import ./company { Company }
-import ./fixtures { play }
+import ./fixtures { last_reply, play }
 import ./model
 
 const sawmill = "survey 2; to sawmill"
+const quarry = "survey 3; survey 5; survey 6; to P 380; spur 3; to quarry"
+
+const onward =
+  "survey 4; survey 7; survey 8; survey 11; survey 12; to E 770; spur 2; to mine; to Q 1200"
+
 const overspent = "buy mallet; buy mallet; survey 2; survey 3"
 
+// This plans the top of the line so late that it falls just short, with the usual supply share.
+const late_start = "{sawmill}; buy mogul; next; {quarry}{"; next".repeat(14)}; {onward}"
+const last_season = "{late_start}{"; next".repeat(8)}"
+
 const sawmill_warning = "Warning: the plan misses the Sawmill, at I 150 ft, for good."
+const concession_warning = "Warning: as things stand, the concession will end this season, with the line short of the plateau."
 const ruin_warning = "Warning: as things stand, the money will run out this season."
+
+fn warnings_after(edit firm: Company, script: Str) -> List<Text> {
+  play(edit firm, script).lines.filter(line => line.starts_with("Warning"))
+}
 
 test "`undo` warns of a town for as long as the plan misses it" {
   var firm = Company(1)
@@ -29,6 +43,28 @@ test "every form of `undo` warns that the money will run out, even with nothing 
   }
 
   expect play(edit firm, "next").is_last and firm.cash == -10
+}
+
+test "a run of seasons stops before the concession is lost, and one more loses it" {
+  var firm = Company(1)
+  expect warnings_after(edit firm, "{late_start}; next 24").is_empty()
+  expect firm.season_number() == 19
+  expect warnings_after(edit firm, "next 24") == [concession_warning]
+  expect (firm.season_number(), firm.cash) == (24, 2874)
+  expect play(edit firm, each("next", "next 24")).is_last
+  expect firm.ending() == :unfinished and firm.cash == 3091
+}
+
+test "`forecast` ends with the warning about the concession" {
+  expect last_reply("{last_season}; forecast").ends_with("leaves £3,091.\n{concession_warning}")
+}
+
+test "a last season that would reach the plateau brings no warning" {
+  var firm = Company(1)
+  expect warnings_after(edit firm, "{last_season}; supply 100").is_empty()
+  expect warnings_after(edit firm, "forecast").is_empty()
+  expect play(edit firm, "next").is_last
+  expect firm.ending() == :completed and firm.cash == 3006
 }
 
 // What may follow each verb, with commas between the choices. A new verb has to be listed here, and
