@@ -95,6 +95,11 @@ const close_calls: List<Text> = [
   "lay 4 6",
   "{overspent}; lay 2 1",
   "{sawmill}; next; survey 3; lay 11 1; supply 95; next; buy mallet; survey 4; survey 5; survey 6",
+  "{late_start}; next 24",
+  "{last_season}{"; buy mallet; sell 3".repeat(5)}",
+  "{last_season}; supply 100",
+  "{sawmill}{"; next".repeat(22)}; buy mallet; buy mallet",
+  "{sawmill}{"; next".repeat(22)}; buy mallet; buy mogul; survey 3; survey 4",
 ]
 
 // The warnings for the towns that the plan would lose, by a search of all the track that could
@@ -115,6 +120,8 @@ fn towns_at_stake(firm: Company) -> List<Text> {
 fn lost_by_next(take firm: Company) -> List<Text> {
   var warnings = List<Text>()
   _ = play(edit firm, "next")
+  is_short = model.distance_to(:plateau, firm.line.finished(), firm.face) is none
+  if firm.seasons_played == 24 and is_short { warnings.push(concession_warning) }
   if firm.cash < 0 { warnings.push(ruin_warning) }
   warnings
 }
@@ -127,10 +134,24 @@ fn is_same_game(a: Company, b: Company) -> Bool {
     and a.line.supplies_on_site == b.line.supplies_on_site
 }
 
+// A run of seasons can bring a loss only in its first, and leaves the game just as those seasons
+// would with nobody looking ahead.
+fn check_run(take firm: Company, after: Company) {
+  _ = firm.play_season()
+  while firm.seasons_played < after.seasons_played {
+    expect lost_by_next(firm).is_empty()
+    _ = firm.play_season()
+  }
+
+  expect is_same_game(firm, after)
+}
+
 // Which warnings are due goes by what the command changed, and not by which command it was.
 fn check_reply(edit firm: Company, typed: Str) {
   before = copy firm
   reply = play(edit firm, typed)
+  if firm.seasons_played > before.seasons_played { check_run(before, firm) }
+
   var due = List<Text>()
   if firm.is_trading() { due = towns_at_stake(firm) + lost_by_next(firm) }
 
@@ -139,6 +160,10 @@ fn check_reply(edit firm: Company, typed: Str) {
   expect given == due.filter(warning => given.has(warning))
 
   if firm.line.pieces != before.line.pieces { expect given == due }
+  if typed.starts_with("forecast") {
+    expect (reply.lines.last() == concession_warning) == due.has(concession_warning)
+  }
+
   if not is_same_game(firm, before) {
     for warning in due {
       expect given.has(warning) or not warning.contains("as things stand")
