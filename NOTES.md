@@ -23,6 +23,10 @@
 10. A contract that isn't accepted makes no difference to any season's trains or cash.
 11. Each piece is paid for once, and gets no more supplies than it needs. Nothing is stockpiled.
 12. With filling off, a supply train brings only what the piece at the railhead still needs.
+13. A warning that begins "as things stand" is true: a `next` typed straight after it brings that loss.
+14. After any command that changes a game which goes on, the reply warns of a lost concession or ruin
+    that the coming season would bring.
+15. Warnings change nothing in the game.
 
 ## Other rules
 The game's `rules`, `engines` and `contracts` commands give the prices and the main rules. These are
@@ -50,16 +54,20 @@ the rest.
 - If a grade grows during a season, its row in the report names the part that all its trains used.
 - The shed holds three engines. They sell for half their price, and don't count toward the score.
 - A command that's refused changes nothing.
-- `next COUNT` stops early if the money is about to run out, or the plan ends short of the plateau
-  and has all been built. It also stops before a season in which a contract opens, if some kind of
-  engine, owned or not, could take its load over the plan.
+- `next COUNT` stops early at a warning that begins "as things stand", or if the plan ends short of the
+  plateau and has all been built. It also stops before a season in which a contract opens, if some
+  kind of engine, owned or not, could take its load over the plan.
 - A game isn't saved, but the same cliff and commands always give the same game.
 
 ### Warnings
 - `lay`, `to`, `spur`, `undo` and `plan` warn of each town that the plan leaves no way to join, for as
   long as `undo` could save it.
-- `survey`, `lay`, `to`, `spur`, `undo`, `buy`, `sell`, `supply`, `fill`, `accept` and `next` warn if
-  the money is about to run out, even if they change nothing. A refusal brings no warning.
+- `survey`, `lay`, `to`, `spur`, `undo`, `buy`, `sell`, `supply`, `fill`, `accept` and `next` warn of
+  what the coming season would lose, even if they change nothing. A refusal brings no warning.
+- The concession gets its warning only before season 24, if that wouldn't leave finished track at the
+  plateau, even if the money would run out too. It's the only warning that `forecast` gives.
+- Each is given once, in this order: missed towns, the concession, the money. They end the reply,
+  except that `next` gives the status after them.
 
 ### Filling supply trains
 - `fill on` and `fill off` are free, and hold for all engines, even those bought later. A game starts

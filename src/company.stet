@@ -107,6 +107,11 @@ pub fn Company.has_reached_plateau(self) -> Bool {
   track.route_to(@line.finished(), @face, :plateau) is not none
 }
 
+// This holds even if the money ran out in the same season, which `ending` puts first.
+pub fn Company.has_lost_concession(self) -> Bool {
+  @seasons_played >= concession_seasons and not @has_reached_plateau()
+}
+
 pub fn Company.is_trading(self) -> Bool { @cash >= 0 and @seasons_played < concession_seasons }
 
 pub fn Company.ending(self) -> Ending? {

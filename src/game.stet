@@ -9,6 +9,7 @@ import ./reports { pounds }
 import ./track { Extension }
 import ./train { Engine }
 
+const concession_warning = "Warning: as things stand, the concession will end this season, with the line short of the plateau."
 const ruin_warning = "Warning: as things stand, the money will run out this season."
 
 pub data Reply { lines: List<Text>, is_last: Bool = false }
@@ -81,12 +82,18 @@ fn missed_towns(firm: Company) -> List<Text> {
 
 fn forecast(take firm: Company) -> List<Text> {
   outcome = firm.play_season()
-  ["If you played this season now:"] + reports.season(firm, outcome)
+  var lines = ["If you played this season now:"] + reports.season(firm, outcome)
+  if firm.has_lost_concession() { lines.push(concession_warning) }
+  lines
 }
 
-fn is_about_to_fail(take firm: Company) -> Bool {
+// Tries out the coming season, and warns of each loss that it brings.
+fn coming_losses(take firm: Company) -> List<Text> {
   _ = firm.play_season()
-  firm.ending() == :bankrupt
+  var warnings = List<Text>()
+  if firm.has_lost_concession() { warnings.push(concession_warning) }
+  if firm.ending() == :bankrupt { warnings.push(ruin_warning) }
+  warnings
 }
 
 // Whether a contract opens this season, whose load some kind of engine could take over the plan.
@@ -108,8 +115,9 @@ fn play_seasons(edit firm: Company, count: Count) -> List<Text> {
       return lines + reports.books(firm) + manual.verdict(firm, ending)
     }
 
-    if is_about_to_fail(copy firm) {
-      lines.push(ruin_warning)
+    warnings = coming_losses(copy firm)
+    if not warnings.is_empty() {
+      lines += warnings
       break
     }
 
@@ -231,7 +239,7 @@ pub fn respond(edit firm: Company, typed: Str) -> Reply {
   {
     command = commands.parse(typed) else return Reply { lines: [] }
     var lines = obey(edit firm, command)
-    if affects_coming_season(command) and is_about_to_fail(firm) { lines.push(ruin_warning) }
+    if affects_coming_season(command) { lines += coming_losses(firm) }
 
     Reply { lines, is_last: command is :quit or not firm.is_trading() }
   } catch e {
