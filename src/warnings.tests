@@ -12,11 +12,19 @@ const onward =
 
 const overspent = "buy mallet; buy mallet; survey 2; survey 3"
 
+// In the first of these, only a Mogul could save contract 1. In the second, it's due this season.
+const tank_only = "{sawmill}; accept 1; {quarry.replace("spur 3", "spur 1")}"
+const contract_due = "{sawmill}; buy mogul; next; next; next; accept 1; {quarry}"
+
 // This plans the top of the line so late that it falls just short, with the usual supply share.
 const late_start = "{sawmill}; buy mogul; next; {quarry}{"; next".repeat(14)}; {onward}"
 const last_season = "{late_start}{"; next".repeat(8)}"
 
 const sawmill_warning = "Warning: the plan misses the Sawmill, at I 150 ft, for good."
+
+const contract_warning =
+  "Warning: as things stand, contract 1 will fail this season, and forfeit £300."
+
 const concession_warning = "Warning: as things stand, the concession will end this season, with the line short of the plateau."
 const ruin_warning = "Warning: as things stand, the money will run out this season."
 
@@ -65,6 +73,37 @@ test "a last season that would reach the plateau brings no warning" {
   expect warnings_after(edit firm, "forecast").is_empty()
   expect play(edit firm, "next").is_last
   expect firm.ending() == :completed and firm.cash == 3006
+}
+
+test "a run of seasons stops before a forfeit, in time to buy the engine that avoids it" {
+  var firm = Company(1)
+  expect warnings_after(edit firm, "{tank_only}; next 4") == [contract_warning]
+  expect (firm.seasons_played, firm.cash) == (3, 988)
+
+  var unheeding = copy firm
+  _ = play(edit unheeding, "next")
+  expect (unheeding.books.forfeits, unheeding.cash) == (300, 642)
+
+  expect warnings_after(edit firm, "buy mogul").is_empty()
+  expect play(edit firm, "next").lines.has("Contract 1 is fulfilled, and pays £450.")
+  expect firm.cash == 922
+}
+
+test "a contract that's sure to fail at once is accepted with a warning" {
+  expect last_reply("next; next; next; {sawmill}; buy mogul; accept 1").lines()[1..]
+    == ["It pays £150 now, and you have £1,260.", contract_warning]
+}
+
+test "the warning about a contract comes before the one about money" {
+  expect last_reply("accept 1; next; next; next; buy mallet; buy mogul")
+    .ends_with("{contract_warning}\n{ruin_warning}")
+}
+
+test "the warning about a contract comes and goes with the hours that supplies take" {
+  var firm = Company(1)
+  expect warnings_after(edit firm, contract_due).is_empty()
+  expect warnings_after(edit firm, "supply 70") == [contract_warning]
+  expect warnings_after(edit firm, "undo all").is_empty()
 }
 
 // What may follow each verb, with commas between the choices. A new verb has to be listed here, and
