@@ -134,6 +134,10 @@ const close_calls: List<Text> = [
   "lay 4 6",
   "{overspent}; lay 2 1",
   "{sawmill}; next; survey 3; lay 11 1; supply 95; next; buy mallet; survey 4; survey 5; survey 6",
+  tank_only,
+  contract_due,
+  "{contract_due}; accept 2; next",
+  "next; next; next; buy mallet; buy mogul; lay 4 6",
   "{late_start}; next 24",
   "{last_season}{"; buy mallet; sell 3".repeat(5)}",
   "{last_season}; supply 100",
@@ -158,7 +162,14 @@ fn towns_at_stake(firm: Company) -> List<Text> {
 // The warnings for what's really lost by typing `next`.
 fn lost_by_next(take firm: Company) -> List<Text> {
   var warnings = List<Text>()
-  _ = play(edit firm, "next")
+  for line in play(edit firm, "next").lines {
+    if line.words().list() is ["Contract", number, "has", "failed,", "and", "forfeits", sum, ..] {
+      warnings.push(
+        "Warning: as things stand, contract {number} will fail this season, and forfeit {sum}"
+      )
+    }
+  }
+
   is_short = model.distance_to(:plateau, firm.line.finished(), firm.face) is none
   if firm.seasons_played == 24 and is_short { warnings.push(concession_warning) }
   if firm.cash < 0 { warnings.push(ruin_warning) }
@@ -230,4 +241,18 @@ test "whatever is typed after a close call, each reply warns of just what would 
     if not firm.is_trading() { break }
     check_reply(edit firm, samples[pick % samples.size])
   }
+}
+
+test "each contract is warned of as it comes due, along with every other loss" {
+  var firm = Company(1)
+  number = each(1..=11)
+  _ = play(edit firm, "{sawmill}{"; next".repeat(2 * number)}; survey 3; survey 5; survey 6")
+  for typed in ["accept {number}", "next 24", "buy tank", "buy tank", "lay 7 6"] {
+    check_reply(edit firm, typed)
+  }
+
+  // The quarry is missed, and the last contract comes with the concession and ruin too.
+  warnings = warnings_after(edit firm, "undo")
+  expect warnings[1].contains("contract {number} will fail")
+  expect (warnings.size == 4) == (number == 11)
 }
