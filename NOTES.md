@@ -24,8 +24,8 @@
 11. Each piece is paid for once, and gets no more supplies than it needs. Nothing is stockpiled.
 12. With filling off, a supply train brings only what the piece at the railhead still needs.
 13. A warning that begins "as things stand" is true: a `next` typed straight after it brings that loss.
-14. After any command that changes a game which goes on, the reply warns of a lost concession or ruin
-    that the coming season would bring.
+14. After any command that changes a game which goes on, the reply warns of each forfeit, lost
+    concession or ruin that the coming season would bring.
 15. Warnings change nothing in the game.
 
 ## Other rules
@@ -64,10 +64,11 @@ the rest.
   long as `undo` could save it.
 - `survey`, `lay`, `to`, `spur`, `undo`, `buy`, `sell`, `supply`, `fill`, `accept` and `next` warn of
   what the coming season would lose, even if they change nothing. A refusal brings no warning.
+- A contract gets its warning only before its last season, if that would fail it for any reason.
 - The concession gets its warning only before season 24, if that wouldn't leave finished track at the
   plateau, even if the money would run out too. It's the only warning that `forecast` gives.
-- Each is given once, in this order: missed towns, the concession, the money. They end the reply,
-  except that `next` gives the status after them.
+- Each is given once, in this order: missed towns, the contract, the concession, the money. They end
+  the reply, except that `next` gives the status after them.
 
 ### Filling supply trains
 - `fill on` and `fill off` are free, and hold for all engines, even those bought later. A game starts
@@ -82,8 +83,8 @@ the rest.
 ### Contracts
 - Every cliff offers the same eleven. Their loads are extra to a town's freight, and earn no fares.
 - A contract can be accepted once, in any season that it's open, and can't be cancelled. If no engine
-  in the shed could take its load over the plan, it's accepted with a warning. There's no warning
-  about hours.
+  in the shed could take its load over the plan, it's accepted with a warning, ahead of any other. Too
+  few hours bring no warning until its last season.
 - A quarter of the fee is paid on acceptance, and the rest with the last train, in time for the crew
   to spend it that season.
 - Contract trains run after supplies have had their share of the hours, and before freight, from the

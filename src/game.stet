@@ -87,10 +87,16 @@ fn forecast(take firm: Company) -> List<Text> {
   lines
 }
 
+fn forfeit_warning(contract: Contract) -> Text {
+  "Warning: as things stand, contract {contract.number()} will fail this season,"
+    + " and forfeit {pounds(contract.forfeit())}."
+}
+
 // Tries out the coming season, and warns of each loss that it brings.
 fn coming_losses(take firm: Company) -> List<Text> {
-  _ = firm.play_season()
-  var warnings = List<Text>()
+  outcome = firm.play_season()
+  failed = outcome.in_hand.filter(contract => firm.state_of(contract) is :failed)
+  var warnings = failed.map(contract => forfeit_warning(contract))
   if firm.has_lost_concession() { warnings.push(concession_warning) }
   if firm.ending() == :bankrupt { warnings.push(ruin_warning) }
   warnings
