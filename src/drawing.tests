@@ -30,3 +30,54 @@ test "a slope's number stands beside a town that's in the middle of it" {
 test "two towns can each move a slope's number" {
   expect draw(Cliff(837), Line()).join("\n").contains(each("?5 [Q]", "?8 [M]"))
 }
+
+// Reads the map back, and returns the row and the column of each cell that holds the mark.
+fn cells_with(mark: Str, lines: [Text]) -> List<(Int, Int)> {
+  var found = List<(Int, Int)>()
+  for row in 0..=24 {
+    text = lines[25 - row].pad_end(68)
+    for column in 0..21 {
+      if text[5 + 3 * column..8 + 3 * column].trim() == mark { found.push((row, column)) }
+    }
+  }
+
+  found
+}
+
+fn check_marks(face: Cliff, line: Line) {
+  lines = draw(face, line)
+  towns = face.platforms.map(platform => (platform.spot.height / 50, platform.spot.column))
+  for i, mark in ["[S]", "[Q]", "[M]"] { expect cells_with(mark, lines) == [towns[i]] }
+
+  for slope in 1..=12 {
+    numbers = cells_with("?{slope}", lines)
+    expect numbers.size == if face.is_surveyed(slope) { 0 } else { 1 }
+    for (row, column) in numbers {
+      expect row / 6 * 3 + column / 7 + 1 == slope
+
+      middle = (row / 6 * 6 + 3, column / 7 * 7 + 3)
+      expect (row, column) == middle or towns.has(middle)
+    }
+  }
+}
+
+test "the opening map shows each town in its place, and each unsurveyed slope's number once" {
+  for number in 1..=300 { check_marks(Cliff(number), Line()) }
+}
+
+test "nothing hides a number or a town, whatever is surveyed and laid" (
+  number: Int,
+  slopes: List<cliff.Slope>,
+  shapes: List<track.Shape>,
+) {
+  var face = Cliff(number), line = Line()
+  for slope in slopes { face.survey(slope) }
+  for shape in shapes {
+    match shape {
+      :length(grade) => line.plan_length(face, grade) catch _ {}
+      :spur(columns) => line.plan_spur(face, columns) catch _ {}
+    }
+  }
+
+  check_marks(face, line)
+}
