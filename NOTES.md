@@ -40,6 +40,7 @@ the rest.
   and needs no survey.
 - `to` puts its steeper lengths first, except that the last length to the plateau always climbs.
 - A spur that crosses a town doesn't join it, though the map draws it through the town.
+- The map shows an unsurveyed slope's number in its middle, or one column west if a town is there.
 - A spur at the railhead already limits supply trains, since they reverse on it to reach the work.
 - A piece is paid for when its first supplies are sent, and can't be dropped after that.
 - The crew begins no piece with money that the season's bills need.

@@ -14,14 +14,23 @@ table ground_cell(ground: Ground) -> Str {
   :crag   => "###"
 }
 
-// A slope that hasn't been surveyed is blank, apart from its number in the middle.
+// A slope's number goes in its middle, or just west of a town that's there. No slope has two towns.
+fn is_number_cell(face: Cliff, row: Int, column: Int) -> Bool {
+  if row % cliff.slope_rows != cliff.slope_rows / 2 { return false }
+  middle = column - column % cliff.slope_columns + cliff.slope_columns / 2
+  is_taken = face.platforms.any(platform => {
+    platform.spot.height / row_height == row and platform.spot.column == middle
+  })
+
+  column == if is_taken { middle - 1 } else { middle }
+}
+
+// A slope that hasn't been surveyed is blank, apart from its number.
 fn terrain_cell(face: Cliff, row: Int, column: Int) -> Text {
   spot = Spot { column, height: row * row_height }
   slope = spot.slope() else return "^^^"
   if face.ground_at(spot) is some(ground) { return ground_cell(ground) }
-  is_middle = row % cliff.slope_rows == cliff.slope_rows / 2
-    and column % cliff.slope_columns == cliff.slope_columns / 2
-  if is_middle { "?{slope}".pad_end(3) } else { "   " }
+  if is_number_cell(face, row, column) { "?{slope}".pad_end(3) } else { "   " }
 }
 
 fn draw_piece(edit cells: List<List<Text>>, piece: Piece, rail: Str) {
