@@ -1,13 +1,11 @@
 // Contracts, as the player meets them.
 import ./company { Company }
-import ./fixtures { compare_with_model, last_reply, play, table_rows }
+import ./fixtures { compare_with_model, last_reply, play, quarry, sawmill, table_rows }
 import ./game
 import ./model
 import ./reports
 import ./traffic { Percent }
 
-const sawmill = "survey 2; to sawmill"
-const quarry = "survey 3; survey 5; survey 6; to P 380; spur 3; to quarry"
 const ruin_warning = "Warning: as things stand, the money will run out this season."
 
 // The state that `contracts` gives for each of the first few.

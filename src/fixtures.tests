@@ -63,6 +63,17 @@ pub fn plan_to_plateau(edit firm: Company, grade: Grade, columns: SpurColumns) {
   }
 }
 
+// Scripts that plan a line through every town on cliff 1, one after another.
+pub const sawmill = "survey 2; to sawmill"
+pub const quarry = "survey 3; survey 5; survey 6; to P 380; spur 3; to quarry"
+
+pub const onward =
+  "survey 4; survey 7; survey 8; survey 11; survey 12; to E 770; spur 2; to mine; to Q 1200"
+
+// This plans the top of the line so late that it falls just short, with the usual supply share.
+pub const late_start = "{sawmill}; buy mogul; next; {quarry}{"; next".repeat(14)}; {onward}"
+pub const last_season = "{late_start}{"; next".repeat(8)}"
+
 // Plays commands that are separated by semicolons, and returns the reply to the last one.
 pub fn play(edit firm: Company, script: Str) -> Reply {
   var reply = Reply { lines: [] }

@@ -1,24 +1,14 @@
 // Warnings, as the player meets them.
 import ./commands { Verb }
 import ./company { Company }
-import ./fixtures { last_reply, play }
+import ./fixtures { last_reply, last_season, late_start, play, quarry, sawmill }
 import ./model
-
-const sawmill = "survey 2; to sawmill"
-const quarry = "survey 3; survey 5; survey 6; to P 380; spur 3; to quarry"
-
-const onward =
-  "survey 4; survey 7; survey 8; survey 11; survey 12; to E 770; spur 2; to mine; to Q 1200"
 
 const overspent = "buy mallet; buy mallet; survey 2; survey 3"
 
 // In the first of these, only a Mogul could save contract 1. In the second, it's due this season.
 const tank_only = "{sawmill}; accept 1; {quarry.replace("spur 3", "spur 1")}"
 const contract_due = "{sawmill}; buy mogul; next; next; next; accept 1; {quarry}"
-
-// This plans the top of the line so late that it falls just short, with the usual supply share.
-const late_start = "{sawmill}; buy mogul; next; {quarry}{"; next".repeat(14)}; {onward}"
-const last_season = "{late_start}{"; next".repeat(8)}"
 
 const sawmill_warning = "Warning: the plan misses the Sawmill, at I 150 ft, for good."
 
