@@ -1,5 +1,5 @@
 import ./cliff { Cliff, Town }
-import ./fixtures { last_reply, plan_to_plateau, play, table_rows }
+import ./fixtures { last_reply, last_season, plan_to_plateau, play, table_rows }
 import ./model
 import ./track { Grade, Piece, SpurColumns }
 import ./traffic { Percent }
@@ -336,6 +336,18 @@ test "the score of a game that's won is its cash" {
     "{route}; next 9; next 7; next 3; buy mogul; next 15; next 14; next 6",
   ).lines
     .has("The concession has ended with the line open. You win, with £{firm.cash.with_commas()}.")
+}
+
+test "reaching the plateau in season 24 promises no freight" {
+  expect last_reply("{last_season}; supply 100; {each("forecast", "next")}")
+    .contains("\nThe line has reached the Plateau!\n")
+}
+
+test "reaching a town as the money runs out promises no freight" {
+  // On this cliff, the last piece to the sawmill is paid for a season before it's finished.
+  var firm = Company(-10160347177)
+  _ = play(edit firm, "survey 2; to sawmill; next; buy mallet; buy mogul")
+  expect play(edit firm, each("forecast", "next")).lines.has("The line has reached the Sawmill!")
 }
 
 const filling_on =
