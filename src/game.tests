@@ -1,5 +1,7 @@
 import ./cliff { Cliff, Town }
-import ./fixtures { last_reply, last_season, plan_to_plateau, play, table_rows }
+import ./fixtures {
+  last_reply, last_season, onward, plan_to_plateau, play, quarry, sawmill, table_rows,
+}
 import ./model
 import ./track { Grade, Piece, SpurColumns }
 import ./traffic { Percent }
@@ -348,6 +350,48 @@ test "reaching a town as the money runs out promises no freight" {
   var firm = Company(-10160347177)
   _ = play(edit firm, "survey 2; to sawmill; next; buy mallet; buy mogul")
   expect play(edit firm, each("forecast", "next")).lines.has("The line has reached the Sawmill!")
+}
+
+// Forecasts a season and plays it. Returns whether it reached a town.
+fn check_promises(edit firm: Company) -> Bool {
+  lines = play(edit firm, "forecast").lines + play(edit firm, "next").lines
+  arrivals = lines.filter(line => line.starts_with("The line has reached"))
+  promises = lines.filter(line => line.contains("next season"))
+  expect if firm.is_trading() { promises == arrivals } else { promises.is_empty() }
+  not arrivals.is_empty()
+}
+
+test "freight from the upper towns is promised in season 23, but not in season 24" {
+  var firm = Company(1)
+  (town, target) = each((Town.quarry, "quarry"), (Town.mine, "mine"), (Town.plateau, "Q 1200"))
+
+  // The line waits one piece short of the town. With no sawmill, the money wouldn't last.
+  _ = play(edit firm, "{sawmill}; {quarry}; {onward}; fill on; supply 70")
+  while model.distance_to(town, firm.line.pieces, firm.face) is not none { firm.unplan(1) }
+  season = each(23, 24)
+  while firm.season_number() < season { _ = firm.play_season() }
+
+  _ = play(edit firm, "to {target}; buy mallet; supply 100")
+  expect check_promises(edit firm)
+}
+
+test "whenever the money runs out, no report promises another season" {
+  var ruined_on_arrival = 0
+  for number in 1..=40 {
+    // Work begins in the winter, when it often stops partway through the piece to the sawmill.
+    var firm = Company(number)
+    _ = play(edit firm, "next; next; next")
+    plan_to_plateau(edit firm, 3, 2)
+    while firm.is_trading() {
+      var spendthrift = copy firm
+      while spendthrift.cash >= 500 { _ = play(edit spendthrift, "buy tank; sell 2") }
+      _ = play(edit spendthrift, "buy tank; buy tank")
+      if check_promises(edit spendthrift) and spendthrift.cash < 0 { ruined_on_arrival += 1 }
+      _ = check_promises(edit firm)
+    }
+  }
+
+  expect ruined_on_arrival > 0
 }
 
 const filling_on =
