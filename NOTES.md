@@ -46,7 +46,7 @@ the rest.
 - The crew begins no piece with money that the season's bills need.
 - While the crew waits for money, supplies lose their share of the hours to other trains. A piece that
   the season's takings pay for may then wait a season, and is reported as waiting for supplies.
-- A town sends freight from the season after it's joined.
+- A town sends freight from the season after it's joined. The report says so, unless the game ends.
 - The freight trip that earns most for each hour is run first, by whichever engine does it best.
   A tie goes to the first engine in the shed, and then to the lowest town.
 - An engine works 200 hours in spring and autumn, 240 in summer and 120 in winter. A round trip takes

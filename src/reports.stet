@@ -152,7 +152,8 @@ fn town_news(firm: Company, outcome: Outcome) -> List<Text> {
     carried = trips.filter(trip => trip.cargo == Cargo.freight(town)).sum(trip => trip.train.wagons)
     lost = town.demand - carried
     if route.size > outcome.finished_before {
-      news.push("The line has reached the {town.title}! Its freight starts next season.")
+      promise = if firm.is_trading() { " Its freight starts next season." } else { "" }
+      news.push("The line has reached the {town.title}!{promise}")
     } else if lost > 0 {
       worth = pounds(lost * town.rate)
       news.push(
