@@ -49,6 +49,12 @@ printf 'survey 2\nto sawmill\nbuy mogul\naccept 1\nnext\nnext\naccept 2\nnext\nn
 expect_text 'Contract 1 is fulfilled, and pays £450.'
 expect_text "Contract 2 has failed, and forfeits £400. The Quarry wasn't open."
 
+# A run of seasons stops before a forfeit, and `undo` repeats the warning.
+printf 'sell 1\nlay 4 6\naccept 1\nnext 9\nundo\n' | "$PROGRAM" | tail -9 > out
+expect_text '(season 4 of 24)'
+expect_text 'Warning: the plan misses the Sawmill'
+test "$(grep -cF 'contract 1 will fail this season, and forfeit £300.' out)" = 2
+
 # Filled trains build four level pieces in two trips.
 printf 'lay 4 0\nfill on\nnext\n' | "$PROGRAM" > out
 expect_text 'Filling is on'
