@@ -1,11 +1,7 @@
 # Notes
 
 ## Open questions
-- Should a filled supply train be able to leave its emptied wagons behind, to get past a steep grade
-  or a short spur that it has just supplied? It counts as one train to its last piece, with all of its
-  wagons, so for now rules 1 and 2 apply to the whole train, all the way. After `lay 4 3` and
-  `fill on`, the Tank's first train brings 10 wagons and not 28, since it can pull only 7 up the
-  first piece.
+None.
 
 ## Rules that must always hold
 1. No train is longer, with its engine, than the shortest spur that it reverses on, and the line
@@ -77,7 +73,8 @@ the rest.
 - With filling on, a train that completes the piece at the railhead also brings all that it can for
   the pieces that follow, in order. The last may get only part of its supplies, and is then begun.
 - It's one train to the last piece that it supplies, with all of its wagons. That gives its hours, its
-  row in the report and its limit, which counts the pieces that it finishes on the way.
+  row in the report and its limit, which counts the pieces that it finishes on the way. It leaves no
+  emptied wagons behind, so rules 1 and 2 apply to the whole train, all the way.
 - It stops short of a piece if the trip wouldn't fit in its supply share or the hours left after
   freight, if the crew can't yet afford the piece, or if it couldn't get there with one more wagon.
 
