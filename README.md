@@ -55,6 +55,13 @@ None could take contract 3: the Mallet takes 11, set by the 15-place spur at P 3
 `accept 2` pays a quarter of the fee at once, and the last train brings the rest. A contract that's
 still short after its last season forfeits half its fee.
 
+The game warns you when the coming season would forfeit a contract, end the concession short of the
+plateau, or ruin you, and `next COUNT` stops before that season. You can still play it with `next`.
+
+```
+Warning: as things stand, contract 1 will fail this season, and forfeit £300.
+```
+
 ## What's proved
 **Trains.** Every train fits each spur on its route, and its engine can pull it up each grade. Each
 of a season's trains runs from the harbour over finished track, and skips none of it. Freight runs to
@@ -104,7 +111,7 @@ describe is only tested.
 supplies, finishes track or counts a contract's trains. Only `accept` takes on a contract, and nothing
 cancels one. `fill` is free, and no other command changes the setting. A survey uncovers just the
 slope that was paid for. After many commands, the game tries out the coming season to see whether to
-warn about money. That this trial leaves the real game alone is only tested.
+warn of a loss. That this trial leaves the real game alone is only tested.
 
 **Where the proofs stop.** They cover what the game works out, but not how it reads what you type, or
 the words, figures and map that it prints. They take its tables of prices, engines, contracts and
@@ -123,9 +130,15 @@ game are compared with filling off, and with it turned on and off between season
 The spots that `to` can reach, and the warning that a plan misses a town, are compared with searches
 of all the track that could be laid.
 
-Example tests cover the map, the rest of the reports, the reasons for refusals, the warnings about
-money and loads, where `next COUNT` stops, and that each command does what was typed. Generated
-commands look for crashes.
+In generated games that start close to a loss, on cliff 1, each reply's warnings about forfeits, the
+concession and money are compared with what `next` then brings. Those games also check that
+`next COUNT` stops before a loss, and leaves the game as the same seasons would with no warnings.
+
+Maps of generated cliffs are read back, for each town and each unsurveyed slope's number.
+
+Example tests cover the rest of the map and the reports, the reasons for refusals, the warning about
+loads, where else `next COUNT` stops, and that each command does what was typed. Generated commands
+look for crashes.
 
 ## What's checked as it runs
 No season is played after the game has ended.
