@@ -9,27 +9,25 @@ None.
 2. No train is heavier than its engine can pull up the steepest grade that it uses.
 3. Track joins other track, a town or the plateau only at exactly the same height.
 4. The crew builds only with supplies that trains have hauled to the railhead, over finished track.
-5. Finished track is never changed or taken up.
+   No piece gets more than it needs, and nothing is stockpiled. Only a filled train supplies more than
+   one piece.
+5. Each piece is paid for once, when its first supplies are sent. Until then it can be dropped from
+   the plan, and after that it's never changed or taken up.
 6. The stretch that a report blames is on the train's route, and really stops it taking one more
    wagon.
 7. Supplies, contracts and freight share the same engine hours, and every pound is accounted for.
 8. A contract is fulfilled only by its full count of whole loads, hauled to its town, after
-   acceptance and in time.
-9. Every accepted contract that comes due is either paid in full or forfeited, exactly once.
-10. A contract that isn't accepted makes no difference to any season's trains or cash.
-11. Each piece is paid for once, and gets no more supplies than it needs. Nothing is stockpiled.
-12. With filling off, a supply train brings only what the piece at the railhead still needs.
-13. A warning that begins "as things stand" is true: a `next` typed straight after it brings that loss.
-14. After any command that changes a game which goes on, the reply warns of each forfeit, lost
-    concession or ruin that the coming season would bring.
-15. Warnings change nothing in the game.
+   acceptance and in time. Each accepted contract that comes due is either paid in full or forfeited,
+   exactly once, and no other moves any money.
+9. After any command that changes a game which goes on, the reply warns of each forfeit, lost
+   concession or ruin that the coming season would bring. Each such warning begins "as things stand",
+   and is true: a `next` typed straight after it brings that loss.
 
 ## Other rules
-The game's `rules`, `engines` and `contracts` commands give the prices and the main rules. These are
-the rest.
+The game's `rules`, `engines` and `contracts` commands give the prices and the main rules, as does
+README.md. These are the rest.
 
-- Play goes on after the plateau is reached, until the concession ends.
-- Track is never rebuilt, but a plan can be changed freely until work on it begins.
+### Track
 - The line is one chain that never goes down, has no branches, and ends where it meets the plateau.
 - Columns A and U take only spurs, so there's always room to reverse. The line climbs out of a spur.
 - A length takes its price and supplies from the ground where it ends. The plateau counts as meadow,
@@ -37,61 +35,62 @@ the rest.
 - `to` puts its steeper lengths first, except that the last length to the plateau always climbs.
 - A spur that crosses a town doesn't join it, though the map draws it through the town.
 - The map shows an unsurveyed slope's number in its middle, or one column west if a town is there.
-- A spur at the railhead already limits supply trains, since they reverse on it to reach the work.
-- A piece is paid for when its first supplies are sent, and can't be dropped after that.
-- The crew begins no piece with money that the season's bills need.
-- While the crew waits for money, supplies lose their share of the hours to other trains. A piece that
-  the season's takings pay for may then wait a season, and is reported as waiting for supplies.
+
+### Trains and seasons
+- Play goes on after the plateau is reached, until the concession ends.
+- An engine works 200 hours in spring and autumn, 240 in summer and 120 in winter. A round trip takes
+  4 hours, plus 1 for every two lengths, 1 for every 60 ft and 2 for each spur, each rounded up.
+- The shed holds three engines. They sell for half their price, and don't count toward the score.
 - A town sends freight from the season after it's joined. The report says so, unless the game ends.
 - The freight trip that earns most for each hour is run first, by whichever engine does it best.
   A tie goes to the first engine in the shed, and then to the lowest town.
-- An engine works 200 hours in spring and autumn, 240 in summer and 120 in winter. A round trip takes
-  4 hours, plus 1 for every two lengths, 1 for every 60 ft and 2 for each spur, each rounded up.
-- If several stretches allow equally few wagons, a report names the one nearest the harbour.
-- If a grade grows during a season, its row in the report names the part that all its trains used.
-- The shed holds three engines. They sell for half their price, and don't count toward the score.
-- A command that's refused changes nothing.
 - `next COUNT` stops early at a warning that begins "as things stand", or if the plan ends short of the
   plateau and has all been built. It also stops before a season in which a contract opens, if some
   kind of engine, owned or not, could take its load over the plan.
+- A command that's refused changes nothing.
 - A game isn't saved, but the same cliff and commands always give the same game.
 
-### Warnings
-- `lay`, `to`, `spur`, `undo` and `plan` warn of each town that the plan leaves no way to join, for as
-  long as `undo` could save it.
-- `survey`, `lay`, `to`, `spur`, `undo`, `buy`, `sell`, `supply`, `fill`, `accept` and `next` warn of
-  what the coming season would lose, even if they change nothing. A refusal brings no warning.
-- A contract gets its warning only before its last season, if that would fail it for any reason.
-- The concession gets its warning only before season 24, if that wouldn't leave finished track at the
-  plateau, even if the money would run out too. It's the only warning that `forecast` gives.
-- Each is given once, in this order: missed towns, the contract, the concession, the money. They end
-  the reply, except that `next` gives the status after them.
-
-### Filling supply trains
+### Supplies
+- A spur at the railhead already limits supply trains, since they reverse on it to reach the work.
+- The crew begins no piece with money that the season's bills need, or that a contract in its last
+  season would forfeit, until that's fulfilled.
+- While the crew waits for money, supplies lose their share of the hours to other trains. A piece that
+  the season's takings pay for may then wait a season, and is reported as waiting for supplies.
 - `fill on` and `fill off` are free, and hold for all engines, even those bought later. A game starts
   with filling off. `engines` shows the setting, even if the shed is empty.
-- With filling on, a train that completes the piece at the railhead also brings all that it can for
-  the pieces that follow, in order. The last may get only part of its supplies, and is then begun.
-- It's one train to the last piece that it supplies, with all of its wagons. That gives its hours, its
-  row in the report and its limit, which counts the pieces that it finishes on the way. It leaves no
-  emptied wagons behind, so rules 1 and 2 apply to the whole train, all the way.
+- A filled train supplies the pieces in order, and the last may get only part of what it needs. It's
+  one train to that piece, for its hours, its limit and its row in the report. It leaves no emptied
+  wagons behind, so rules 1 and 2 apply to the whole train, all the way.
 - It stops short of a piece if the trip wouldn't fit in its supply share or the hours left after
   freight, if the crew can't yet afford the piece, or if it couldn't get there with one more wagon.
 
 ### Contracts
 - Every cliff offers the same eleven. Their loads are extra to a town's freight, and earn no fares.
-- A contract can be accepted once, in any season that it's open, and can't be cancelled. If no engine
-  in the shed could take its load over the plan, it's accepted with a warning, ahead of any other. Too
-  few hours bring no warning until its last season.
-- A quarter of the fee is paid on acceptance, and the rest with the last train, in time for the crew
-  to spend it that season.
+- A contract can be accepted once, in any season that it's open, and can't be cancelled.
 - Contract trains run after supplies have had their share of the hours, and before freight, from the
   season after their town is joined. The lowest number runs all that it can, and then the next,
   even if it can no longer be finished in time.
 - Each train goes to the engine with least pull that can take the whole load and has the hours. A tie
   goes to the first in the shed.
-- A contract that's still short after its last season's trains forfeits half its fee, with that
-  season's bills, even in season 24. The company keeps the advance.
-- In a contract's last season, the crew keeps its forfeit back until it's fulfilled.
+- The crew can spend what the last train brings in the same season.
+- A forfeit is paid with its season's bills, even in season 24. The company keeps the advance.
+
+### Reports
+- If several stretches allow equally few wagons, a report names the one nearest the harbour.
+- If a grade grows during a season, its row in the report names the part that all its trains used.
 - A report gives the first reason that applies for a contract being short: its town wasn't open, no
   engine in the shed could take the load, or the hours ran out.
+- Even the report of a season that ends the game may say that a piece "is waiting", or that a contract
+  "is due".
+
+### Warnings
+- `accept` warns if no engine in the shed could take the load over the plan. Too few hours don't count.
+- `lay`, `to`, `spur`, `undo` and `plan` warn of each town that the plan leaves no way to join, for as
+  long as `undo` could save it.
+- `survey`, `lay`, `to`, `spur`, `undo`, `buy`, `sell`, `supply`, `fill`, `accept` and `next` give the
+  warnings of rule 9, even if they change nothing. A refusal brings no warning.
+- A forfeit is warned of only before the contract's last season, whatever the reason for it.
+- The concession gets its warning only before season 24, if that wouldn't leave finished track at the
+  plateau, even if the money would run out too. It's the only warning that `forecast` gives.
+- Each is given once, in this order: the load, missed towns, the forfeit, the concession, the money.
+  They end the reply, except that `next` gives the status after them.
