@@ -1,5 +1,5 @@
-import ./cliff { Spot, Town }
-import ./fixtures { compare_with_model, plan_to_plateau, sawmill_company }
+import ./cliff { Town }
+import ./fixtures { compare_with_model, plan_to_plateau, company_after, sawmill, whole_line }
 import ./model
 import ./track { Grade, SpurColumns }
 
@@ -29,14 +29,14 @@ test "an idle company can soon buy nothing, and then goes bankrupt" {
 }
 
 test "a town sends freight from the season after it's joined" {
-  var firm = sawmill_company()
+  var firm = company_after(sawmill)
   expect firm.play_season().earned == 0
   expect firm.line.planned().is_empty()
   expect firm.play_season().earned == Town.sawmill.demand * Town.sawmill.rate
 }
 
 test "hours that go to supplies are lost to freight" {
-  var earner = sawmill_company()
+  var earner = company_after(sawmill)
   _ = earner.play_season()
   earner.survey(3)
   earner.extend(:lay(11, 1))
@@ -49,7 +49,7 @@ test "hours that go to supplies are lost to freight" {
 }
 
 test "a line that pays its way but stops short loses the concession" {
-  var firm = sawmill_company()
+  var firm = company_after(sawmill)
   while firm.ending() is none { _ = firm.play_season() }
   expect firm.ending() == :unfinished and firm.seasons_played == concession_seasons
 }
@@ -113,20 +113,7 @@ fn play_checked_season(edit firm: Company) {
 }
 
 test "three engines that share all four towns run the model's trains, and win" {
-  var firm = Company(1)
-  for slope in [2, 3, 4, 5, 6, 7, 8, 11, 12] { firm.survey(slope) }
-  extensions: List<Extension> = [
-    :to_town(:sawmill),
-    :to_spot(Spot { column: 15, height: 380 }),
-    :spur(3),
-    :to_town(:quarry),
-    :to_spot(Spot { column: 4, height: 770 }),
-    :spur(2),
-    :to_town(:mine),
-    :to_spot(Spot { column: 16, height: 1200 }),
-  ]
-
-  for extension in extensions { firm.extend(extension) }
+  var firm = company_after(whole_line)
   for _ in 0..9 { play_checked_season(edit firm) }
   firm.buy(:mogul)
   for _ in 0..6 { play_checked_season(edit firm) }

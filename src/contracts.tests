@@ -1,6 +1,8 @@
 // Contracts, as the player meets them.
 import ./company { Company }
-import ./fixtures { compare_with_model, last_reply, play, quarry, sawmill, table_rows }
+import ./fixtures {
+  compare_with_model, company_after, last_reply, play, quarry, sawmill, table_rows,
+}
 import ./game
 import ./model
 import ./reports
@@ -54,8 +56,7 @@ test "track beyond a contract's town doesn't limit its load" {
 }
 
 test "a contract that isn't accepted lapses after its last season, and costs nothing" {
-  var firm = Company(1)
-  _ = play(edit firm, "next; next; next")
+  var firm = company_after("next; next; next")
   expect listed_states(edit firm, 3) == ["open", "open", "coming"]
   _ = play(edit firm, "next")
   expect listed_states(edit firm, 3) == ["lapsed", "open", "open"]
@@ -97,8 +98,7 @@ test "only an open contract can be accepted, and a refusal changes nothing" {
     ("next; next; next; next", 1, "Contract 1 lapsed after season 4."),
   )
 
-  var firm = Company(1)
-  _ = play(edit firm, script)
+  var firm = company_after(script)
   before = (play(edit firm, "report"), play(edit firm, "contracts"))
   expect play(edit firm, "accept {number}").lines == [reason]
   expect (play(edit firm, "report"), play(edit firm, "contracts")) == before
@@ -138,8 +138,7 @@ test "of engines with equal pull, the first in the shed runs a contract's trains
 }
 
 test "the lowest contract runs first, and trains add up across seasons" {
-  var firm = Company(1)
-  _ = play(edit firm, "{sawmill}; buy mogul; next; {quarry}; next; next; accept 2; accept 1")
+  var firm = company_after("{sawmill}; buy mogul; next; {quarry}; next; next; accept 2; accept 1")
   expect firm.cash == 438
 
   winter = play(edit firm, "next")
@@ -156,8 +155,7 @@ test "the lowest contract runs first, and trains add up across seasons" {
 }
 
 test "a contract that's still short after its last season forfeits half its fee, once" {
-  var firm = Company(1)
-  _ = play(edit firm, "{sawmill}; accept 1")
+  var firm = company_after("{sawmill}; accept 1")
   for cash in [1820, 1814, 1808, 1502, 1496] {
     expect not table_rows(play(edit firm, "next"), "Set by the")
       .any(row => row.contains("contract"))
@@ -187,8 +185,7 @@ test "in a contract's last season, the crew keeps its forfeit back until it's fu
 }
 
 test "the crew may spend a contract's balance and its forfeit, once it's fulfilled" {
-  var firm = Company(1)
-  _ = play(edit firm, "{sawmill}; next; next; next; buy mallet; buy mogul; accept 1; {quarry}")
+  var firm = company_after("{sawmill}; next; next; next; buy mallet; buy mogul; accept 1; {quarry}")
   expect firm.cash - firm.bills() == 198
   outcome = firm.play_season()
   expect outcome.spent > 198 - 300 + outcome.earned + 450
@@ -273,14 +270,12 @@ test "the status names just the contracts that can be accepted now" {
 }
 
 test "a run of seasons stops before a contract opens that could be taken over the plan" {
-  var firm = Company(1)
-  _ = play(edit firm, "{sawmill}; buy mogul; next; {quarry}; next 9")
+  var firm = company_after("{sawmill}; buy mogul; next; {quarry}; next 9")
   expect (firm.seasons_played, firm.cash) == (2, 204)
 }
 
 test "a run of seasons stops for an engine that isn't owned, but not for a load that none can take" {
-  var firm = Company(1)
-  _ = play(edit firm, "{sawmill}; {quarry}; sell 1; next 9")
+  var firm = company_after("{sawmill}; {quarry}; sell 1; next 9")
   expect firm.season_number() == 3
 
   // Contract 2 is still open, 3 is too long for the spur, and the plan is short of the others'

@@ -36,39 +36,14 @@ pub fn finish_pieces(edit line: Line, count: Int) {
   while line.finished_count < count { send_supply_train(edit line) }
 }
 
-// A new company on cliff 1, with a line planned as far as the sawmill.
-pub fn sawmill_company() -> Company {
-  var firm = Company(1)
-  firm.survey(2)
-  for grade in [3, 2, 2, 2, 2, 2, 2] { firm.extend(:lay(1, grade)) }
-  firm
-}
-
-// Plans a whole line, which joins each town that it can reach in a straight run.
-pub fn plan_to_plateau(edit firm: Company, grade: Grade, columns: SpurColumns) {
-  for slope in 2..=cliff.slope_count { firm.survey(slope) }
-  while firm.line.tip().height < cliff.plateau_height {
-    tip = firm.line.tip()
-    var next_grade = min(max(grade, 1), (cliff.plateau_height - tip.height) / 10)
-    if firm.face.platforms.first_where(platform => platform.spot.height > tip.height)
-        is some(next) {
-      next_grade = firm.line.grades_to(next.spot)[0] catch _ { next_grade }
-    }
-
-    if 0 <= tip.column + (columns + 1) * firm.line.heading().step < cliff.column_count {
-      firm.extend(:lay(1, next_grade))
-    } else {
-      firm.extend(:spur(columns))
-    }
-  }
-}
-
 // Scripts that plan a line through every town on cliff 1, one after another.
 pub const sawmill = "survey 2; to sawmill"
 pub const quarry = "survey 3; survey 5; survey 6; to P 380; spur 3; to quarry"
 
 pub const onward =
   "survey 4; survey 7; survey 8; survey 11; survey 12; to E 770; spur 2; to mine; to Q 1200"
+
+pub const whole_line = "{sawmill}; {quarry}; {onward}"
 
 // This plans the top of the line so late that it falls just short, with the usual supply share.
 pub const late_start = "{sawmill}; buy mogul; next; {quarry}{"; next".repeat(14)}; {onward}"
@@ -92,6 +67,32 @@ pub fn table_rows(reply: Reply, heading: Str) -> List<Text> {
   below = reply.lines[at + 1..]
   count = below.find_where(line => not line.starts_with("  ")) else below.size
   below[..count].map(line => line.words().list().join(" "))
+}
+
+// A new company on cliff 1, after these commands.
+pub fn company_after(script: Str) -> Company {
+  var firm = Company(1)
+  _ = play(edit firm, script)
+  firm
+}
+
+// Plans a whole line, which joins each town that it can reach in a straight run.
+pub fn plan_to_plateau(edit firm: Company, grade: Grade, columns: SpurColumns) {
+  for slope in 2..=cliff.slope_count { firm.survey(slope) }
+  while firm.line.tip().height < cliff.plateau_height {
+    tip = firm.line.tip()
+    var next_grade = min(max(grade, 1), (cliff.plateau_height - tip.height) / 10)
+    if firm.face.platforms.first_where(platform => platform.spot.height > tip.height)
+        is some(next) {
+      next_grade = firm.line.grades_to(next.spot)[0] catch _ { next_grade }
+    }
+
+    if 0 <= tip.column + (columns + 1) * firm.line.heading().step < cliff.column_count {
+      firm.extend(:lay(1, next_grade))
+    } else {
+      firm.extend(:spur(columns))
+    }
+  }
 }
 
 pub fn compare_with_model(expected: model.Season, after: Company, outcome: Outcome) {

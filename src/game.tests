@@ -1,6 +1,6 @@
 import ./cliff { Cliff, Town }
 import ./fixtures {
-  last_reply, last_season, onward, plan_to_plateau, play, quarry, sawmill, table_rows,
+  company_after, last_reply, last_season, plan_to_plateau, play, sawmill, table_rows, whole_line,
 }
 import ./model
 import ./track { Grade, Piece, SpurColumns }
@@ -8,7 +8,7 @@ import ./traffic { Percent }
 
 test "the opening that the welcome suggests joins the sawmill on every cliff" (number: Int) {
   var firm = Company(number)
-  _ = play(edit firm, "survey 2; to sawmill")
+  _ = play(edit firm, sawmill)
   seasons = if model.next_season(firm).finished_count == firm.line.pieces.size { 1 } else { 2 }
   expect play(edit firm, "next 2").lines.any(line => line.contains("reached the Sawmill"))
   expect firm.seasons_played == seasons
@@ -16,7 +16,7 @@ test "the opening that the welcome suggests joins the sawmill on every cliff" (n
 
 test "on a rare cliff, the way to the sawmill needs more supplies than one spring can haul" {
   var firm = Company(-10160347177)
-  expect play(edit firm, "survey 2; to sawmill; next").lines
+  expect play(edit firm, "{sawmill}; next").lines
     .has("The crew finished 7 pieces of track. The next is waiting for 3 wagons of supplies.")
   expect play(edit firm, "next").lines.any(line => line.contains("reached the Sawmill"))
 }
@@ -30,7 +30,7 @@ test "a command that's refused partway plans nothing" {
 test "planning shows what it does to trains, and warns of a town that it misses" {
   expect last_reply("lay 2 2; spur 1").ends_with("to there: Tank 4, Mogul 3, Mallet 1.")
   expect last_reply("lay 4 4").ends_with("the plan misses the Sawmill, at I 150 ft, for good.")
-  expect not last_reply("survey 2; to sawmill; lay 1 3").contains("Warning")
+  expect not last_reply("{sawmill}; lay 1 3").contains("Warning")
 }
 
 test "a plan that loses a town without climbing above it brings a warning" {
@@ -85,7 +85,7 @@ test "on any cliff, the warnings are of just the towns that can still be saved" 
 
 test "a forecast changes nothing, and comes true" {
   var firm = Company(1)
-  foretold = play(edit firm, "survey 2; to sawmill; forecast").lines
+  foretold = play(edit firm, "{sawmill}; forecast").lines
   expect play(edit firm, "next").lines[..foretold.size - 1] == foretold[1..]
 }
 
@@ -102,8 +102,7 @@ test "a run of seasons stops before the money runs out, and one more ends the ga
 }
 
 test "the supply share is set for every engine, or for one" {
-  var firm = Company(1)
-  _ = play(edit firm, "buy tank; buy tank; supply 80; supply 10 2")
+  var firm = company_after("buy tank; buy tank; supply 80; supply 10 2")
   expect firm.shed.map(assignment => assignment.supply_share) == [80, 10, 80]
 }
 
@@ -134,8 +133,7 @@ test "a command that runs off the face doesn't ask for surveys first" {
 expect last_reply("to plateau") == "Choose where to meet the plateau, as in `to K 1200`."
 
 test "no run of commands crashes the game, or disturbs finished track" (orders: List<Command>) {
-  var firm = Company(1)
-  _ = play(edit firm, "survey 2; survey 3; to sawmill; lay 6 2; next")
+  var firm = company_after("{sawmill}; survey 3; lay 6 2; next")
   for order in orders {
     if not firm.is_trading() { break }
     finished = copy firm.line.finished()
@@ -153,8 +151,7 @@ test "the plan prices each kind of ground as the rules say" {
 }
 
 test "`report` gives the limits of finished track, and `plan` those of all that's planned" {
-  var firm = Company(1)
-  _ = play(edit firm, "lay 2 1; next; spur 1")
+  var firm = company_after("lay 2 1; next; spur 1")
   expect table_rows(play(edit firm, "report"), "Limited by the") == [
     "D 20 ft 6 Tank 14 1% grade from B 0 ft to D 20 ft",
     "Mogul 24 1% grade from B 0 ft to D 20 ft",
@@ -248,7 +245,7 @@ test "the books show each pound under its own heading" {
       Forfeits                £0
       Cash                £1,464
     """
-  expect last_reply("survey 2; to sawmill; buy mogul; sell 2; next; next; report").contains(books)
+  expect last_reply("{sawmill}; buy mogul; sell 2; next; next; report").contains(books)
 }
 
 test "planning counts the track that's already there" {
@@ -261,7 +258,7 @@ test "a town that the railhead has already passed brings no warning" {
 }
 
 test "planned track doesn't count as progress" {
-  reply = last_reply("survey 2; to sawmill; sell 1; next")
+  reply = last_reply("{sawmill}; sell 1; next")
   expect reply.contains("finished 0 pieces of track. The next is waiting for 10 wagons")
 
   (progress, _) = reply.cut_text("\nContract 1 can be accepted now")
@@ -276,7 +273,7 @@ test "a report says when the crew is waiting for money" {
 }
 
 // This leaves a piece half supplied, and time for only one train to the sawmill.
-const busy_summer = "survey 2; to sawmill; next; survey 3; lay 11 1; supply 95; next"
+const busy_summer = "{sawmill}; next; survey 3; lay 11 1; supply 95; next"
 
 test "a report counts the freight that supplies crowded out" {
   expect last_reply(busy_summer).contains("Turned away at the Sawmill: 9 wagons, worth £81.")
@@ -293,8 +290,7 @@ test "`undo all` drops the whole plan, apart from a piece that the crew has begu
 
 test "`undo` drops as many pieces as it's told to" {
   count = each(1..=4)
-  var firm = Company(1)
-  _ = play(edit firm, "lay 5 1; undo {count}")
+  var firm = company_after("lay 5 1; undo {count}")
   expect firm.line.pieces.size == 5 - count
 }
 
@@ -310,8 +306,7 @@ test "`sell` sells the engine with that number" {
     ("sell 3", [Engine.tank, :mogul]),
   )
 
-  var firm = Company(1)
-  _ = play(edit firm, "buy mogul; buy mallet; {script}")
+  var firm = company_after("buy mogul; buy mallet; {script}")
   expect firm.shed.map(assignment => assignment.engine) == left
   _ = play(edit firm, "sell 1")
   expect firm.shed.map(assignment => assignment.engine) == left[1..]
@@ -323,20 +318,15 @@ test "`next` plays as many seasons as it's told to" {
 }
 
 test "a concession that ends short of the plateau is lost" {
-  expect last_reply("survey 2; to sawmill{"; next".repeat(24)}")
+  expect last_reply("{sawmill}{"; next".repeat(24)}")
     .ends_with("the line never reached the plateau. You lose.")
 }
 
 test "the score of a game that's won is its cash" {
-  var firm = Company(1)
-  for slope in [2, 3, 4, 5, 6, 7, 8, 11, 12] { firm.survey(slope) }
-  route = "to sawmill; to P 380; spur 3; to quarry; to E 770; spur 2; to mine; to Q 1200"
+  var firm = company_after(whole_line)
 
   // The runs of seasons stop as contracts 2, 4, 6 and 10 open.
-  expect play(
-    edit firm,
-    "{route}; next 9; next 7; next 3; buy mogul; next 15; next 14; next 6",
-  ).lines
+  expect play(edit firm, "next 9; next 7; next 3; buy mogul; next 15; next 14; next 6").lines
     .has("The concession has ended with the line open. You win, with £{firm.cash.with_commas()}.")
 }
 
@@ -348,7 +338,7 @@ test "reaching the plateau in season 24 promises no freight" {
 test "reaching a town as the money runs out promises no freight" {
   // On this cliff, the last piece to the sawmill is paid for a season before it's finished.
   var firm = Company(-10160347177)
-  _ = play(edit firm, "survey 2; to sawmill; next; buy mallet; buy mogul")
+  _ = play(edit firm, "{sawmill}; next; buy mallet; buy mogul")
   expect play(edit firm, each("forecast", "next")).lines.has("The line has reached the Sawmill!")
 }
 
@@ -366,7 +356,7 @@ test "freight from the upper towns is promised in season 23, but not in season 2
   (town, target) = each((Town.quarry, "quarry"), (Town.mine, "mine"), (Town.plateau, "Q 1200"))
 
   // The line waits one piece short of the town. With no sawmill, the money wouldn't last.
-  _ = play(edit firm, "{sawmill}; {quarry}; {onward}; fill on; supply 70")
+  _ = play(edit firm, "{whole_line}; fill on; supply 70")
   while model.distance_to(town, firm.line.pieces, firm.face) is not none { firm.unplan(1) }
   season = each(23, 24)
   while firm.season_number() < season { _ = firm.play_season() }
@@ -414,8 +404,7 @@ test "`fill` says which setting is now in force, and so does `engines`" {
 expect last_reply("engines").ends_with(filling_off)
 
 test "any other form of `fill` is told how to type it, and changes nothing" {
-  var firm = Company(1)
-  _ = play(edit firm, each("fill on", "fill off"))
+  var firm = company_after(each("fill on", "fill off"))
   before = copy firm
   expect play(edit firm, each("fill", "fill 50", "fill on 1", "fill off 1")).lines == [
     "Type `fill on, fill off` to choose whether supply trains fill up for the pieces that follow.",
@@ -425,8 +414,7 @@ test "any other form of `fill` is told how to type it, and changes nothing" {
 
 // Checks that `forecast` and then `next` report these trains, this progress and this much cash.
 fn check_season(script: Str, trains: List<Text>, finished: Str, left: Str) {
-  var firm = Company(1)
-  _ = play(edit firm, script)
+  var firm = company_after(script)
   for typed in ["forecast", "next"] {
     reply = play(edit firm, typed)
     expect table_rows(reply, "Set by the") == trains
@@ -460,7 +448,7 @@ test "filling saves trains to the sawmill, even for an engine that's bought late
     ("sell 1; buy mallet", "1 Mallet supplies 4 60 34 18", "£760"),
   )
 
-  script = "lay 1 3; next; fill on; {purchase}; survey 2; to sawmill"
+  script = "lay 1 3; next; fill on; {purchase}; {sawmill}"
   check_season(
     script,
     trains: ["{row} 3% grade from B 0 ft to C 30 ft"],
@@ -471,8 +459,7 @@ test "filling saves trains to the sawmill, even for an engine that's bought late
 }
 
 test "a filled train keeps to the supply share, and later ones use the hours left over" {
-  var firm = Company(1)
-  _ = play(edit firm, "lay 4 0; fill on; supply 2")
+  var firm = company_after("lay 4 0; fill on; supply 2")
   outcome = firm.play_season()
   expect outcome.shifts[0].trips.map(trip => (trip.train.wagons, trip.train.hours()))
     == [(10, 4), (28, 6), (2, 6)]

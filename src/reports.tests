@@ -1,4 +1,4 @@
-import ./fixtures { planned_line, sawmill_company, send_supply_train, surveyed_cliff }
+import ./fixtures { planned_line, company_after, sawmill, send_supply_train, surveyed_cliff }
 
 expect pounds(-1200) == "-£1,200"
 
@@ -9,7 +9,7 @@ test "a limit names the whole run of its grade, or its spur" {
 }
 
 test "a season's report shows progress, earnings, and what limited each train" {
-  var firm = sawmill_company()
+  var firm = company_after(sawmill)
   spring = firm.play_season()
   expect season(firm, spring).join("\n") == """
     == Spring of year 1 ==
@@ -26,7 +26,7 @@ test "a season's report shows progress, earnings, and what limited each train" {
 }
 
 test "freight that no engine could carry is reported" {
-  var firm = sawmill_company()
+  var firm = company_after(sawmill)
   _ = firm.play_season()
   _ = firm.sell(1)
   outcome = firm.play_season()

@@ -1,7 +1,7 @@
 // Warnings, as the player meets them.
 import ./commands { Verb }
 import ./company { Company }
-import ./fixtures { last_reply, last_season, late_start, play, quarry, sawmill }
+import ./fixtures { company_after, last_reply, last_season, late_start, play, quarry, sawmill }
 import ./model
 
 const overspent = "buy mallet; buy mallet; survey 2; survey 3"
@@ -212,8 +212,7 @@ fn check_reply(edit firm: Company, typed: Str) {
 }
 
 test "at a close call, each command warns of just what would be lost" {
-  var start = Company(1)
-  _ = play(edit start, each(close_calls))
+  var start = company_after(each(close_calls))
   for typed in sample_commands() {
     var firm = copy start
     check_reply(edit firm, typed)
@@ -224,8 +223,7 @@ test "whatever is typed after a close call, each reply warns of just what would 
   start: u8,
   picks: List<u8>,
 ) {
-  var firm = Company(1)
-  _ = play(edit firm, close_calls[start % close_calls.size])
+  var firm = company_after(close_calls[start % close_calls.size])
   samples = sample_commands()
   for pick in picks {
     if not firm.is_trading() { break }
