@@ -1,7 +1,8 @@
 // Contracts, as the player meets them.
 import ./company { Company }
 import ./fixtures {
-  compare_with_model, company_after, last_reply, play, quarry, sawmill, table_rows,
+  checked_forecast, company_after, compare_with_model, gentle_line, last_reply, play, quarry,
+  sawmill, table_rows,
 }
 import ./game
 import ./model
@@ -216,12 +217,9 @@ test "the warning about money counts a balance that the season will bring" {
   expect firm.cash + 144 < firm.bills()
 }
 
-// What a forecast says of the contracts in hand, which `next` then has to say too.
+// What the coming season's report says of the contracts in hand.
 fn news(script: Str) -> List<Text> {
-  var firm = Company(1)
-  foretold = play(edit firm, "{script}; forecast").lines
-  expect play(edit firm, "next").lines[..foretold.size - 1] == foretold[1..]
-  foretold.filter(line => line.starts_with("Contract"))
+  checked_forecast(script).lines.filter(line => line.starts_with("Contract"))
 }
 
 test "each contract in hand gets one line, until it's over" {
@@ -288,17 +286,6 @@ test "the welcome, `help` and `rules` cover contracts" {
   expect game.opening(Company(1)).any(line => line.contains("Type `contracts`"))
   expect last_reply("help").contains(each("\n  contracts ", "\n  accept NUMBER "))
   expect last_reply("rules").contains("\nCONTRACTS. ")
-}
-
-// What to type in each season, to build a line through every town that no grade over 3% limits.
-table gentle_line(season: Int) -> Str {
-  1    => "survey 2; to sawmill; buy mogul"
-  2    => "survey 3; survey 5; survey 6; to Q 390; spur 4; to quarry"
-  5    => "survey 4; survey 7; survey 8; to E 730; spur 4; to G 770; spur 4; to mine"
-  6    => "buy mallet"
-  8    => "survey 10; survey 11; survey 12; to E 830; spur 4; to R 1200"
-  11   => "sell 1; buy mallet"
-  else => ""
 }
 
 // The model keeps its own record of the contracts in hand, from the start of the game.

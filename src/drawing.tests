@@ -1,4 +1,4 @@
-import ./fixtures { finish_pieces, planned_line }
+import ./fixtures { finish_pieces, line_of_shapes, planned_line }
 
 test "the map shows surveyed ground and towns, and numbers the other slopes" {
   lines = draw(Cliff(1), Line())
@@ -70,14 +70,7 @@ test "nothing hides a number or a town, whatever is surveyed and laid" (
   slopes: List<cliff.Slope>,
   shapes: List<track.Shape>,
 ) {
-  var face = Cliff(number), line = Line()
+  var face = Cliff(number)
   for slope in slopes { face.survey(slope) }
-  for shape in shapes {
-    match shape {
-      :length(grade) => line.plan_length(face, grade) catch _ {}
-      :spur(columns) => line.plan_spur(face, columns) catch _ {}
-    }
-  }
-
-  check_marks(face, line)
+  check_marks(face, line_of_shapes(face, shapes))
 }

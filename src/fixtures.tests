@@ -3,7 +3,7 @@ import ./cliff { Cliff }
 import ./company { Company, Outcome }
 import ./game { Reply, respond }
 import ./model
-import ./track { Grade, Line, SpurColumns }
+import ./track { Grade, Line, Shape, SpurColumns }
 import ./train { Train }
 import ./traffic
 
@@ -28,12 +28,26 @@ pub fn planned_line(legs: [Leg]) -> Line {
   line
 }
 
-pub fn send_supply_train(edit line: Line) {
+// Plans each shape in turn, and skips any that's refused.
+pub fn line_of_shapes(face: Cliff, shapes: [Shape]) -> Line {
+  var line = Line()
+  for shape in shapes {
+    match shape {
+      :length(grade) => line.plan_length(face, grade) catch _ {}
+      :spur(columns) => line.plan_spur(face, columns) catch _ {}
+    }
+  }
+
+  line
+}
+
+// Unloads all that a Tank can bring for the piece at the railhead. It takes no hours and no money.
+pub fn unload_one_train(edit line: Line) {
   line.unload(Train(:tank, line.finished(), waiting: line.supplies_wanted()))
 }
 
 pub fn finish_pieces(edit line: Line, count: Int) {
-  while line.finished_count < count { send_supply_train(edit line) }
+  while line.finished_count < count { unload_one_train(edit line) }
 }
 
 // Scripts that plan a line through every town on cliff 1, one after another.
@@ -49,6 +63,17 @@ pub const whole_line = "{sawmill}; {quarry}; {onward}"
 pub const late_start = "{sawmill}; buy mogul; next; {quarry}{"; next".repeat(14)}; {onward}"
 pub const last_season = "{late_start}{"; next".repeat(8)}"
 
+// What to type in each season, to build a line through every town that no grade over 3% limits.
+pub table gentle_line(season: Int) -> Text {
+  1    => "{sawmill}; buy mogul"
+  2    => "survey 3; survey 5; survey 6; to Q 390; spur 4; to quarry"
+  5    => "survey 4; survey 7; survey 8; to E 730; spur 4; to G 770; spur 4; to mine"
+  6    => "buy mallet"
+  8    => "survey 10; survey 11; survey 12; to E 830; spur 4; to R 1200"
+  11   => "sell 1; buy mallet"
+  else => ""
+}
+
 // Plays commands that are separated by semicolons, and returns the reply to the last one.
 pub fn play(edit firm: Company, script: Str) -> Reply {
   var reply = Reply { lines: [] }
@@ -59,6 +84,15 @@ pub fn play(edit firm: Company, script: Str) -> Reply {
 pub fn last_reply(script: Str) -> Text {
   var firm = Company(1)
   play(edit firm, script).lines.join("\n")
+}
+
+// Returns the forecast after these commands, and checks that `next` then reports just the same.
+pub fn checked_forecast(script: Str) -> Reply {
+  var firm = company_after(script)
+  forecast = play(edit firm, "forecast")
+  foretold = forecast.lines[1..]
+  expect play(edit firm, "next").lines[..foretold.size] == foretold
+  forecast
 }
 
 // The rows under a table's heading, with one space between cells.

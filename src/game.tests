@@ -1,6 +1,7 @@
 import ./cliff { Cliff, Town }
 import ./fixtures {
-  company_after, last_reply, last_season, plan_to_plateau, play, sawmill, table_rows, whole_line,
+  checked_forecast, company_after, last_reply, last_season, plan_to_plateau, play, sawmill,
+  table_rows, whole_line,
 }
 import ./model
 import ./track { Grade, Piece, SpurColumns }
@@ -84,9 +85,7 @@ test "on any cliff, the warnings are of just the towns that can still be saved" 
 }
 
 test "a forecast changes nothing, and comes true" {
-  var firm = Company(1)
-  foretold = play(edit firm, "{sawmill}; forecast").lines
-  expect play(edit firm, "next").lines[..foretold.size - 1] == foretold[1..]
+  expect checked_forecast(sawmill).lines[0] == "If you played this season now:"
 }
 
 test "a run of seasons stops when the plan is built" {
@@ -412,15 +411,12 @@ test "any other form of `fill` is told how to type it, and changes nothing" {
   expect (firm.is_filling, firm.cash) == (before.is_filling, before.cash)
 }
 
-// Checks that `forecast` and then `next` report these trains, this progress and this much cash.
+// Checks that the coming season has these trains, makes this progress and leaves this much cash.
 fn check_season(script: Str, trains: List<Text>, finished: Str, left: Str) {
-  var firm = company_after(script)
-  for typed in ["forecast", "next"] {
-    reply = play(edit firm, typed)
-    expect table_rows(reply, "Set by the") == trains
-    expect reply.lines.has("The crew finished {finished}")
-    expect reply.lines.any(line => line.ends_with("which leaves {left}."))
-  }
+  reply = checked_forecast(script)
+  expect table_rows(reply, "Set by the") == trains
+  expect reply.lines.has("The crew finished {finished}")
+  expect reply.lines.any(line => line.ends_with("which leaves {left}."))
 }
 
 test "filling builds four level pieces with two trains, where it takes four without" {

@@ -1,4 +1,4 @@
-import ./fixtures { planned_line, company_after, sawmill, send_supply_train, surveyed_cliff }
+import ./fixtures { planned_line, company_after, sawmill, unload_one_train, surveyed_cliff }
 
 expect pounds(-1200) == "-£1,200"
 
@@ -60,7 +60,7 @@ test "a stretch lists its earthworks" {
 test "the plan's needs leave out what has been paid for and hauled" {
   var line = planned_line([:lengths(3, 3)])
   expect plan_summary(line).ends_with("It needs £60 and 30 wagons of supplies.")
-  for _ in 0..2 { send_supply_train(edit line) }
+  for _ in 0..2 { unload_one_train(edit line) }
   expect plan_summary(line)
     == "The plan ends at E 90 ft, heading east. It needs £20 and 13 wagons of supplies."
 }

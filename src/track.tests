@@ -1,4 +1,6 @@
-import ./fixtures { Leg, finish_pieces, planned_line, send_supply_train, surveyed_cliff }
+import ./fixtures {
+  Leg, finish_pieces, line_of_shapes, planned_line, surveyed_cliff, unload_one_train,
+}
 
 test "a switchback turns the line back above itself" {
   line = planned_line([:lengths(5, 3), :spur(2), :lengths(2, 4)])
@@ -78,24 +80,17 @@ test "only planned track can be dropped" {
 test "a piece waits for all of its supplies, and can't be dropped once some have come" {
   var line = planned_line([:lengths(3, 3)])
   finish_pieces(edit line, 1)
-  send_supply_train(edit line)
+  unload_one_train(edit line)
   expect (line.finished_count, line.supplies_on_site, line.supplies_wanted()) == (1, 7, 3)
   line.unplan(9)
   expect line.pieces.size == 2
-  send_supply_train(edit line)
+  unload_one_train(edit line)
   expect (line.finished_count, line.supplies_on_site) == (2, 0)
 }
 
 test "whatever has been laid, the line can still be taken to the plateau" (shapes: List<Shape>) {
   face = surveyed_cliff()
-  var line = Line()
-  for shape in shapes {
-    match shape {
-      :length(grade) => line.plan_length(face, grade) catch _ {}
-      :spur(columns) => line.plan_spur(face, columns) catch _ {}
-    }
-  }
-
+  var line = line_of_shapes(face, shapes)
   while line.tip().height < plateau_height {
     line.plan_length(face, 1) catch :off_the_face { line.plan_spur(face, 1) }
   }
