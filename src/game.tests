@@ -28,6 +28,43 @@ test "a command that's refused partway plans nothing" {
   expect firm.line.pieces.is_empty()
 }
 
+test "track that can't be laid is refused with just its reason" {
+  (script, reason) = each(
+    ("spur 1", "A spur has to follow a length of track."),
+    ("to B 10", "That isn't ahead of the line. It takes a spur to turn back."),
+    ("to D 15", "The line never goes down, and it climbs in steps of 10 ft."),
+    ("to D 130", "That would be steeper than 6%. Gain height with a switchback."),
+    ("lay 1 1; spur 1; lay 1 0", "The line has to climb as it leaves a spur."),
+  )
+
+  expect last_reply(script) == reason
+}
+
+test "no track can be added to a plan that reaches the plateau" {
+  expect last_reply("{whole_line}; {each("lay 1 0", "spur 1")}")
+    == "The line would run on past the plateau."
+}
+
+test "a survey, a share or a purchase that can't be had is refused with its reason" {
+  var firm = Company(1)
+  expect play(edit firm, "survey 1").lines == ["That slope has been surveyed already."]
+  expect play(edit firm, "supply 50 2").lines
+    == ["You have no engine with that number. Type `engines` to see them."]
+  expect play(edit firm, "buy mallet; buy mallet").lines.last()
+    == "You bought a Mallet, and have £400."
+  expect play(edit firm, "buy tank").lines == ["The shed holds only 3 engines. Sell one first."]
+  expect play(edit firm, "sell 1").lines.last() == "You sold a Tank, and have £500."
+  expect play(edit firm, "buy mallet").lines == ["That costs £800, which is more than you have."]
+}
+
+test "a count of 0 is told how to type the command, and changes nothing" {
+  var firm = company_after("lay 2 1")
+  expect play(edit firm, "next 0").lines == ["Type `next [COUNT]` to play one season, or several."]
+  expect play(edit firm, "undo 0").lines
+    == ["Type `undo [COUNT or all]` to drop pieces from the end of the plan."]
+  expect (firm.season_number(), firm.line.planned().size) == (1, 2)
+}
+
 test "planning shows what it does to trains, and warns of a town that it misses" {
   expect last_reply("lay 2 2; spur 1").ends_with("to there: Tank 4, Mogul 3, Mallet 1.")
   expect last_reply("lay 4 4").ends_with("the plan misses the Sawmill, at I 150 ft, for good.")

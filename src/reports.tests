@@ -1,4 +1,4 @@
-import ./fixtures { planned_line, company_after, sawmill, unload_one_train, surveyed_cliff }
+import ./fixtures { company_after, planned_line, play, sawmill, surveyed_cliff, unload_one_train }
 
 expect pounds(-1200) == "-£1,200"
 
@@ -31,6 +31,17 @@ test "freight that no engine could carry is reported" {
   _ = firm.sell(1)
   outcome = firm.play_season()
   expect town_news(firm, outcome) == ["Turned away at the Sawmill: 16 wagons, worth £144."]
+}
+
+test "with an empty shed, no trains run and the bills are just the overheads" {
+  var firm = Company(1)
+  expect play(edit firm, "sell 1").lines
+    == ["Your shed is empty.", "You sold a Tank, and have £2,100."]
+  expect play(edit firm, "next").lines[1..4] == [
+    "  No trains ran.",
+    "The crew finished 0 pieces of track. Nothing more is planned.",
+    "Freight earned £0. Track cost £0 and bills £120, which leaves £1,980.",
+  ]
 }
 
 test "limits are given for each town on the line, and for its end" {

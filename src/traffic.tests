@@ -1,5 +1,7 @@
 import ./cliff { Ground }
-import ./fixtures { Leg, planned_line, surveyed_cliff }
+import ./fixtures {
+  Leg, company_after, onward, planned_line, play, quarry, sawmill, surveyed_cliff,
+}
 
 fn one_tank(hours: Size, supply_share: Percent = 50) -> List<Shift> {
   [Shift(Assignment { engine: :tank, supply_share }, hours)]
@@ -96,10 +98,22 @@ test "freight goes to the engine that earns most by it" {
   expect loads(shifts[0]) == [4] and loads(shifts[1]) == [12]
 }
 
+test "a tie goes to the first engine in the shed, so their order can change the earnings" {
+  var firm = company_after(
+    "{sawmill}; buy mogul; next; {quarry}{"; next".repeat(7)}; {onward}{"; next".repeat(12)}"
+  )
+  expect play(edit firm, "report").lines
+    .has("Cash £4,211, and bills of £200 a season. The line is open to the plateau.")
+  expect play(edit firm, "sell 1; sell 1; buy tank; buy mallet; forecast").lines
+    .any(line => line.starts_with("Freight earned £894."))
+  expect play(edit firm, "sell 1; buy tank; forecast").lines
+    .any(line => line.starts_with("Freight earned £824."))
+}
+
 test "a short trip that earns more for each hour goes before a long one that earns more in all" {
   to_sawmill: List<Leg> = [:lengths(6, 2), :lengths(1, 3)]
-  onward: List<Leg> = [:lengths(10, 3), :spur(2), :lengths(16, 3), :spur(2), :lengths(9, 3)]
-  open_track = planned_line(to_sawmill + onward).pieces
+  to_plateau: List<Leg> = [:lengths(10, 3), :spur(2), :lengths(16, 3), :spur(2), :lengths(9, 3)]
+  open_track = planned_line(to_sawmill + to_plateau).pieces
 
   // A full train earns £63 in 11 hours from the sawmill, or £70 in 49 from the plateau.
   (hours, plateau_trains) = each((49, 0), (81, 0), (82, 1))

@@ -89,6 +89,21 @@ test "the warning about a contract comes before the one about money" {
     .ends_with("{contract_warning}\n{ruin_warning}")
 }
 
+test "accepting a hopeless contract in season 24 brings four warnings, in order" {
+  var firm = company_after("{sawmill}{"; next".repeat(23)}; buy mallet; buy mallet")
+  expect play(edit firm, "accept 11").lines[1..] == [
+    "It pays £1,200 now, and you have £1,938.",
+    "Warning: no engine in the shed could take the load, since the plan doesn't reach the Plateau.",
+    "Warning: as things stand, contract 11 will fail this season, and forfeit £2,400.",
+    concession_warning,
+    ruin_warning,
+  ]
+  expect warnings_after(edit firm, "forecast") == [concession_warning]
+  expect play(edit firm, "next").lines.last()
+    == "The money has run out, and the receivers take the railway. You lose."
+  expect firm.cash == -558
+}
+
 test "the warning about a contract comes and goes with the hours that supplies take" {
   var firm = Company(1)
   expect warnings_after(edit firm, contract_due).is_empty()
