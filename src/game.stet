@@ -4,8 +4,9 @@ import ./commands { Command, Count, Mistake, Verb }
 import ./company { Company }
 import ./contracts { Contract }
 import ./drawing
+import ./format { pounds }
 import ./manual
-import ./reports { pounds }
+import ./reports
 import ./track { Extension }
 import ./train { Engine }
 

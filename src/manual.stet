@@ -2,7 +2,7 @@
 import ./cliff { Ground, Town, plateau_height }
 import ./commands { Verb }
 import ./company { Company, Ending, capital, concession_seasons }
-import ./reports { pounds, tabulate }
+import ./format { pounds, tabulate }
 import ./track
 
 pub fn welcome() -> List<Text> {

@@ -1,21 +1,11 @@
 // The reports on progress, on earnings, and on what limits each train.
-import unicode
 import ./cliff { Ground, Town, plateau_height }
 import ./company { Company, Outcome }
 import ./contracts { Contract }
+import ./format { pounds, tabulate }
 import ./track { Line, Piece }
 import ./traffic { Cargo, Trip }
 import ./train { Engine }
-
-pub fn pounds(amount: Int) -> Text {
-  "{if amount < 0 { "-" } else { "" }}£{amount.abs().with_commas()}"
-}
-
-// `layout` has an L or an R for each column, to say which side it's aligned on.
-pub fn tabulate(rows: [List<Text>], layout: Str) -> List<Text> {
-  alignments = layout.bytes.map(side => if side == 'R' { unicode.Align.right } else { :left })
-  unicode.format_table(rows, alignments).lines().map(row => "  {row}")
-}
 
 fn date(seasons_played: Size) -> Text {
   year = seasons_played / company.Season.all.size + 1

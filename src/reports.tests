@@ -1,7 +1,5 @@
 import ./fixtures { company_after, planned_line, play, sawmill, surveyed_cliff, unload_one_train }
 
-expect pounds(-1200) == "-£1,200"
-
 test "a limit names the whole run of its grade, or its spur" {
   route = planned_line([:lengths(2, 2), :lengths(2, 4), :spur(2), :lengths(2, 3)]).pieces
   expect blame(:tank, route).cells() == ["5", "4% grade from D 40 ft to F 120 ft"]

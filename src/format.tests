@@ -1,0 +1,1 @@
+expect pounds(-1200) == "-£1,200"
