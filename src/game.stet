@@ -9,9 +9,7 @@ import ./manual
 import ./reports
 import ./track { Extension }
 import ./train { Engine }
-
-const concession_warning = "Warning: as things stand, the concession will end this season, with the line short of the plateau."
-const ruin_warning = "Warning: as things stand, the money will run out this season."
+import ./warnings
 
 pub data Reply { lines: List<Text>, is_last: Bool = false }
 
@@ -61,46 +59,24 @@ fn extend(edit firm: Company, extension: Extension) -> List<Text> {
   longest = Engine.all.map(engine => "{engine.title} {engine.limit_on(firm.line.pieces).wagons}")
   reports.stretches(firm.line.pieces[size_before..])
     + [reports.plan_summary(firm.line), "Wagons in a train to there: {longest.join(", ")}."]
-    + missed_towns(firm)
 }
 
-// Warns of each town that the plan would lose for good, for as long as `undo` could save it.
-fn missed_towns(firm: Company) -> List<Text> {
-  line = firm.line
-  begun = line.pieces[..line.begun_count()]
-  var warnings = List<Text>()
-  for platform in firm.face.platforms {
-    if track.can_join(begun, firm.face, platform)
-        and not track.can_join(line.pieces, firm.face, platform) {
-      warnings.push(
-        "Warning: the plan misses the {platform.town.title}, at {platform.spot.label()}, for good."
-      )
-    }
+fn undo(edit firm: Company, count: Size) -> List<Text> {
+  planned_before = firm.line.planned().size
+  firm.unplan(count)
+  var lines: List<Text> = [reports.plan_summary(firm.line)]
+  if count >= planned_before and not firm.line.planned().is_empty() {
+    lines.push("The crew has begun that piece, so it stays.")
   }
 
-  warnings
-}
-
-fn forecast(take firm: Company) -> List<Text> {
-  outcome = firm.play_season()
-  var lines = ["If you played this season now:"] + reports.season(firm, outcome)
-  if firm.has_lost_concession() { lines.push(concession_warning) }
   lines
 }
 
-fn forfeit_warning(contract: Contract) -> Text {
-  "Warning: as things stand, contract {contract.number()} will fail this season,"
-    + " and forfeit {pounds(contract.forfeit())}."
-}
-
-// Tries out the coming season, and warns of each loss that it brings.
-fn coming_losses(take firm: Company) -> List<Text> {
-  outcome = firm.play_season()
-  failed = outcome.in_hand.filter(contract => firm.state_of(contract) is :failed)
-  var warnings = failed.map(contract => forfeit_warning(contract))
-  if firm.has_lost_concession() { warnings.push(concession_warning) }
-  if firm.ending() == :bankrupt { warnings.push(ruin_warning) }
-  warnings
+fn forecast(take trial: Company) -> List<Text> {
+  outcome = trial.play_season()
+  ["If you played this season now:"]
+    + reports.season(trial, outcome)
+    + warnings.after_forecast(trial)
 }
 
 // Whether a contract opens this season, whose load some kind of engine could take over the plan.
@@ -122,12 +98,9 @@ fn play_seasons(edit firm: Company, count: Count) -> List<Text> {
       return lines + reports.books(firm) + manual.verdict(firm, ending)
     }
 
-    warnings = coming_losses(copy firm)
-    if not warnings.is_empty() {
-      lines += warnings
-      break
-    }
-
+    losses = warnings.between_seasons(firm)
+    lines += losses
+    if not losses.is_empty() { break }
     if firm.line.planned().is_empty() and not firm.has_reached_plateau() { break }
     if has_new_opportunity(firm) { break }
   }
@@ -135,6 +108,7 @@ fn play_seasons(edit firm: Company, count: Count) -> List<Text> {
   lines + reports.status(firm)
 }
 
+// Returns the reply, apart from the warnings that `respond` adds.
 fn obey(edit firm: Company, command: Command) -> List<Text> {
   claim track.keeps_work(old firm.line, firm.line)
 
@@ -175,7 +149,6 @@ fn obey(edit firm: Company, command: Command) -> List<Text> {
     :plan => reports.stretches(firm.line.planned())
       + [reports.plan_summary(firm.line)]
       + reports.limits(firm.face, firm.line.pieces)
-      + missed_towns(firm)
     :engines => reports.catalog() + reports.shed(firm) + [reports.filling(firm)]
     :buy(engine) => {
       firm.buy(engine)
@@ -214,25 +187,6 @@ fn obey(edit firm: Company, command: Command) -> List<Text> {
   }
 }
 
-fn undo(edit firm: Company, count: Size) -> List<Text> {
-  planned_before = firm.line.planned().size
-  firm.unplan(count)
-  var lines: List<Text> = [reports.plan_summary(firm.line)]
-  if count >= planned_before and not firm.line.planned().is_empty() {
-    lines.push("The crew has begun that piece, so it stays.")
-  }
-
-  lines + missed_towns(firm)
-}
-
-// Whether a command can change what the coming season brings. `next` looks ahead for itself.
-table affects_coming_season(command: Command) -> Bool {
-  :survey(_) or :extend(_) or :undo(_) or :undo_all              => true
-  :buy(_) or :sell(_) or :supply(_, _) or :fill(_) or :accept(_) => true
-  :map or :plan or :engines or :contracts or :forecast           => false
-  :next(_) or :report or :rules or :help or :quit                => false
-}
-
 pub fn opening(firm: Company) -> List<Text> {
   manual.welcome() + [""] + drawing.draw(firm.face, firm.line) + [""] + reports.status(firm)
 }
@@ -246,8 +200,7 @@ pub fn respond(edit firm: Company, typed: Str) -> Reply {
   {
     command = commands.parse(typed) else return Reply { lines: [] }
     var lines = obey(edit firm, command)
-    if affects_coming_season(command) { lines += coming_losses(firm) }
-
+    lines += warnings.after(command, firm)
     Reply { lines, is_last: command is :quit or not firm.is_trading() }
   } catch e {
     reason = match e {

@@ -83,12 +83,12 @@ test "a town that undoing the plan can't save brings no warning" {
 
 // A town gets a warning just when the plan would lose it, and the work that's begun hasn't yet.
 fn check_warnings(edit firm: Company) {
-  warnings = play(edit firm, "plan").lines.filter(line => line.starts_with("Warning"))
+  given = play(edit firm, "plan").lines.filter(line => line.starts_with("Warning"))
   begun = firm.line.pieces[..firm.line.begun_count()]
   for platform in firm.face.platforms {
     is_at_stake = not model.can_ever_join(platform, firm.line.pieces, firm.face)
       and model.can_ever_join(platform, begun, firm.face)
-    expect warnings.any(line => line.contains(platform.town.title)) == is_at_stake
+    expect given.any(line => line.contains(platform.town.title)) == is_at_stake
   }
 }
 
@@ -129,22 +129,9 @@ test "a run of seasons stops when the plan is built" {
   expect last_reply("lay 2 2; next 9").contains("(season 2 of 24)")
 }
 
-test "a run of seasons stops before the money runs out, and one more ends the game" {
-  var firm = Company(1)
-  reply = play(edit firm, "buy mallet; sell 1; sell 1; lay 1 1; next 20")
-  expect reply.lines.has("Warning: as things stand, the money will run out this season.")
-  expect not reply.is_last
-  expect play(edit firm, "next").is_last and firm.ending() == :bankrupt
-}
-
 test "the supply share is set for every engine, or for one" {
   var firm = company_after("buy tank; buy tank; supply 80; supply 10 2")
   expect firm.shed.map(assignment => assignment.supply_share) == [80, 10, 80]
-}
-
-test "a purchase that would leave the bills unpaid brings a warning" {
-  expect not last_reply("buy mallet; buy mallet; survey 2").contains(ruin_warning)
-  expect last_reply("buy mallet; buy mallet; survey 2; survey 3").contains(ruin_warning)
 }
 
 // The script starts from a plan that ends at T 1080 ft, heading west, with every slope surveyed.
@@ -173,7 +160,11 @@ test "no run of commands crashes the game, or disturbs finished track" (orders: 
   for order in orders {
     if not firm.is_trading() { break }
     finished = copy firm.line.finished()
-    _ = obey(edit firm, order) catch _ {}
+    {
+      _ = obey(edit firm, order)
+      _ = warnings.after(order, firm)
+    } catch _ {}
+
     expect firm.line.finished().first_items(finished.size) == finished
   }
 }
@@ -534,19 +525,6 @@ test "a filled train stockpiles nothing for track that's planned later" {
     finished,
     left: "£1,660",
   )
-}
-
-test "`fill` brings the warning if the money is about to run out" {
-  (typed, setting) = each(("fill on", filling_on), ("fill off", filling_off))
-  expect last_reply("buy mallet; buy mallet; survey 2; survey 3; {typed}")
-    == "{setting}\n{ruin_warning}"
-}
-
-test "the warning about money counts a piece that filling began sooner" {
-  // In the winter, only a filled train gets as far as the £160 cutting.
-  script = "lay 1 3; next; next; next; survey 2; survey 3; lay 12 1{"; buy mallet; sell 2".repeat(2)}; survey 4"
-  expect last_reply("{script}; fill on; next").contains(ruin_warning)
-  expect not last_reply("{script}; next").contains(ruin_warning)
 }
 
 test "`help` and `rules` cover filling" {

@@ -389,7 +389,7 @@ pub fn contract_list(firm: Company) -> List<Text> {
 }
 
 // Why no engine in the shed could take the contract's load over the plan, if none could.
-fn obstacle(firm: Company, contract: Contract) -> Text? {
+pub fn obstacle(firm: Company, contract: Contract) -> Text? {
   route = track.route_to(firm.line.pieces, firm.face, contract.town)
     else return "the plan doesn't reach the {contract.town.title}"
   engines = firm.shed.map(assignment => assignment.engine)
@@ -398,14 +398,8 @@ fn obstacle(firm: Company, contract: Contract) -> Text? {
 }
 
 pub fn acceptance(firm: Company, contract: Contract) -> List<Text> {
-  var lines: List<Text> = [
+  [
     "You accepted contract {contract.number()}: {terms(contract)}.",
     "It pays {pounds(contract.advance())} now, and you have {pounds(firm.cash)}.",
   ]
-
-  if obstacle(firm, contract) is some(reason) {
-    lines.push("Warning: no engine in the shed could take the load, since {reason}.")
-  }
-
-  lines
 }

@@ -1,6 +1,4 @@
-// Warnings, as the player meets them.
 import ./commands { Verb }
-import ./company { Company }
 import ./fixtures { company_after, last_reply, last_season, late_start, play, quarry, sawmill }
 import ./model
 
@@ -258,4 +256,29 @@ test "each contract is warned of as it comes due, along with every other loss" {
   warnings = warnings_after(edit firm, "undo")
   expect warnings[1].contains("contract {number} will fail")
   expect (warnings.size == 4) == (number == 11)
+}
+
+test "a run of seasons stops before the money runs out, and one more ends the game" {
+  var firm = Company(1)
+  reply = play(edit firm, "buy mallet; sell 1; sell 1; lay 1 1; next 20")
+  expect reply.lines.has(ruin_warning)
+  expect not reply.is_last
+  expect play(edit firm, "next").is_last and firm.ending() == :bankrupt
+}
+
+test "a purchase that would leave the bills unpaid brings a warning" {
+  expect not last_reply("buy mallet; buy mallet; survey 2").contains(ruin_warning)
+  expect last_reply(overspent).contains(ruin_warning)
+}
+
+test "`fill` brings the warning if the money is about to run out" {
+  typed = each("fill on", "fill off")
+  expect last_reply("{overspent}; {typed}") == "{last_reply(typed)}\n{ruin_warning}"
+}
+
+test "the warning about money counts a piece that filling began sooner" {
+  // In the winter, only a filled train gets as far as the £160 cutting.
+  script = "lay 1 3; next; next; next; survey 2; survey 3; lay 12 1{"; buy mallet; sell 2".repeat(2)}; survey 4"
+  expect last_reply("{script}; fill on; next").contains(ruin_warning)
+  expect not last_reply("{script}; next").contains(ruin_warning)
 }

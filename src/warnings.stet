@@ -1,0 +1,77 @@
+// Every warning: which commands give it, in what order, and in what words.
+import ./commands { Command }
+import ./company { Company }
+import ./contracts { Contract }
+import ./format { pounds }
+import ./reports
+import ./track
+
+// The warnings that end the reply to a command, once it has been obeyed.
+pub fn after(command: Command, firm: Company) -> List<Text> {
+  match command {
+    :plan => missed_towns(firm)
+    :extend(_) | :undo(_) | :undo_all => missed_towns(firm) + coming_losses(firm)
+    :accept(number) => unsuitable_shed(firm, number) + coming_losses(firm)
+    :survey(_) | :buy(_) | :sell(_) | :supply(_, _) | :fill(_) => coming_losses(firm)
+    :next(_) | :forecast => []  // These ask for theirs as they play, by the next two functions.
+    :map | :engines | :contracts | :report | :rules | :help | :quit => []
+  }
+}
+
+// `next` asks after each season, and stops at a warning.
+pub fn between_seasons(firm: Company) -> List<Text> { coming_losses(firm) }
+
+// A forecast's report already shows any forfeit or debt. `trial` is the company as the forecast
+// season would leave it.
+pub fn after_forecast(trial: Company) -> List<Text> { lost_concession(trial) }
+
+// Warns if no engine in the shed could take the contract's load over the plan.
+fn unsuitable_shed(firm: Company, number: Int) -> List<Text> {
+  contract = contracts.numbered(number) else panic("the contract has been accepted")
+  reason = reports.obstacle(firm, contract) else return []
+  ["Warning: no engine in the shed could take the load, since {reason}."]
+}
+
+// Warns of each town that the plan would lose for good, for as long as `undo` could save it.
+fn missed_towns(firm: Company) -> List<Text> {
+  line = firm.line
+  begun = line.pieces[..line.begun_count()]
+  var warnings = List<Text>()
+  for platform in firm.face.platforms {
+    if track.can_join(begun, firm.face, platform)
+        and not track.can_join(line.pieces, firm.face, platform) {
+      warnings.push(
+        "Warning: the plan misses the {platform.town.title}, at {platform.spot.label()}, for good."
+      )
+    }
+  }
+
+  warnings
+}
+
+// Tries out the coming season on a copy of the company, and warns of each loss that it brings.
+fn coming_losses(firm: Company) -> List<Text> {
+  var trial = copy firm
+  outcome = trial.play_season()
+  forfeits(trial, outcome.in_hand) + lost_concession(trial) + ruin(trial)
+}
+
+fn forfeits(trial: Company, were_in_hand: [Contract]) -> List<Text> {
+  were_in_hand.filter(contract => trial.state_of(contract) is :failed).map(contract => {
+    as_things_stand(
+      "contract {contract.number()} will fail this season, and forfeit {pounds(contract.forfeit())}"
+    )
+  })
+}
+
+fn lost_concession(trial: Company) -> List<Text> {
+  if not trial.has_lost_concession() { return [] }
+  [as_things_stand("the concession will end this season, with the line short of the plateau")]
+}
+
+fn ruin(trial: Company) -> List<Text> {
+  if trial.ending() != :bankrupt { return [] }
+  [as_things_stand("the money will run out this season")]
+}
+
+fn as_things_stand(loss: Str) -> Text { "Warning: as things stand, {loss}." }
