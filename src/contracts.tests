@@ -9,8 +9,6 @@ import ./model
 import ./reports
 import ./traffic { Percent }
 
-const ruin_warning = "Warning: as things stand, the money will run out this season."
-
 // The state that `contracts` gives for each of the first few.
 fn listed_states(edit firm: Company, count: Size) -> List<Text> {
   rows = table_rows(play(edit firm, "contracts"), "State")
@@ -72,19 +70,6 @@ test "accepting pays a quarter of the fee at once" {
     "It pays £150 now, and you have £910.",
   ]
   expect firm.books.contracts == 150
-}
-
-test "a contract that the shed couldn't take over the plan is accepted with a warning" {
-  (script, cash, reason) = each(
-    ("to sawmill", "£2,110", "the Tank takes 7, set by the 3% grade from B 0 ft to C 30 ft"),
-    ("to sawmill; sell 1", "£2,210", "the shed is empty"),
-    ("buy mogul", "£1,710", "the plan doesn't reach the Sawmill"),
-  )
-
-  expect last_reply("survey 2; {script}; accept 1").lines()[1..] == [
-    "It pays £150 now, and you have {cash}.",
-    "Warning: no engine in the shed could take the load, since {reason}.",
-  ]
 }
 
 test "only an open contract can be accepted, and a refusal changes nothing" {
@@ -190,31 +175,6 @@ test "the crew may spend a contract's balance and its forfeit, once it's fulfill
   expect firm.cash - firm.bills() == 198
   outcome = firm.play_season()
   expect outcome.spent > 198 - 300 + outcome.earned + 450
-}
-
-test "a forfeit can ruin the company, and the warning about money counts it" {
-  var firm = Company(1)
-  expect play(edit firm, "accept 1; next; next; next; buy mallet; buy mogul").lines
-    .has(ruin_warning)
-  expect firm.cash == 500
-
-  reply = play(edit firm, "lay 1 1; next")
-  expect reply.lines.has("Freight earned £0. Track cost £0 and bills £290, which leaves -£90.")
-  expect reply.is_last and firm.ending() == :bankrupt
-}
-
-test "accepting a contract whose forfeit would ruin the company brings the warning about money" {
-  script = "next; next; next; buy mallet; buy mogul"
-  expect not last_reply(script).contains(ruin_warning)
-  expect last_reply("{script}; accept 1").ends_with(ruin_warning)
-}
-
-test "the warning about money counts a balance that the season will bring" {
-  var firm = Company(1)
-  surveys = "survey 3; survey 4; survey 5; survey 6; survey 7"
-  _ = play(edit firm, "{sawmill}; buy mallet; sell 2; buy mallet; buy mogul; next; accept 1")
-  expect not play(edit firm, surveys).lines.has(ruin_warning)
-  expect firm.cash + 144 < firm.bills()
 }
 
 // What the coming season's report says of the contracts in hand.

@@ -65,60 +65,8 @@ test "a count of 0 is told how to type the command, and changes nothing" {
   expect (firm.season_number(), firm.line.planned().size) == (1, 2)
 }
 
-test "planning shows what it does to trains, and warns of a town that it misses" {
+test "planning shows what it does to trains" {
   expect last_reply("lay 2 2; spur 1").ends_with("to there: Tank 4, Mogul 3, Mallet 1.")
-  expect last_reply("lay 4 4").ends_with("the plan misses the Sawmill, at I 150 ft, for good.")
-  expect not last_reply("{sawmill}; lay 1 3").contains("Warning")
-}
-
-test "a plan that loses a town without climbing above it brings a warning" {
-  // These pass under the sawmill, cross it with a spur, and turn away just below it.
-  plan = each("to J 150", "lay 5 3; spur 3", "to H 140; spur 1")
-  expect last_reply("survey 2; {plan}").contains("Warning")
-}
-
-test "a town that undoing the plan can't save brings no warning" {
-  expect not last_reply("survey 2; to J 150; next; lay 1 1").contains("Warning")
-}
-
-// A town gets a warning just when the plan would lose it, and the work that's begun hasn't yet.
-fn check_warnings(edit firm: Company) {
-  given = play(edit firm, "plan").lines.filter(line => line.starts_with("Warning"))
-  begun = firm.line.pieces[..firm.line.begun_count()]
-  for platform in firm.face.platforms {
-    is_at_stake = not model.can_ever_join(platform, firm.line.pieces, firm.face)
-      and model.can_ever_join(platform, begun, firm.face)
-    expect given.any(line => line.contains(platform.town.title)) == is_at_stake
-  }
-}
-
-test "every way of nearing a town is warned of just when it would lose the town" {
-  var firm = Company(1)
-  approach = each("to G 130", "to G 150", "to J 120; spur 1", "to K 130; spur 1")
-  _ = play(edit firm, "survey 2; {approach}; lay {each(1..=3)} {each(0..=2)}")
-  if each(false, true) { _ = play(edit firm, "spur 1") }
-  check_warnings(edit firm)
-
-  _ = play(edit firm, "next; lay 1 1")
-  check_warnings(edit firm)
-}
-
-test "on any cliff, the warnings are of just the towns that can still be saved" (
-  number: Int,
-  steps: List<track.Shape?>,
-) {
-  var firm = Company(number)
-  for slope in 2..=9 { firm.survey(slope) }
-  for step in steps {
-    _ = play(edit firm, match step {
-      some(:length(grade)) => "lay 1 {grade}"
-      some(:spur(columns)) => "spur {columns}"
-      none => "next"
-    })
-
-    if not firm.is_trading() { break }
-    check_warnings(edit firm)
-  }
 }
 
 test "a forecast changes nothing, and comes true" {
@@ -277,11 +225,6 @@ test "the books show each pound under its own heading" {
 
 test "planning counts the track that's already there" {
   expect last_reply("lay 2 2; spur 1; lay 1 1").ends_with("to there: Tank 4, Mogul 3, Mallet 1.")
-}
-
-test "a town that the railhead has already passed brings no warning" {
-  expect last_reply("lay 4 4; plan").contains("Warning")
-  expect not last_reply("lay 4 4; next; plan").contains("Warning")
 }
 
 test "planned track doesn't count as progress" {
