@@ -86,6 +86,8 @@ pub type Company {
 
 pub fn Company.new(cliff_number: Int) -> Company { Company { face: Cliff(cliff_number) } }
 
+pub fn Company.engines(self) -> List<Engine> { @shed.map(assignment => assignment.engine) }
+
 pub fn Company.bills(self) -> Int {
   overheads + @shed.sum(assignment => assignment.engine.upkeep)
 }

@@ -1,5 +1,5 @@
 // The contracts that every cliff offers, for loads that can't be split.
-import ./cliff { Town }
+import ./cliff { Cliff, Town }
 import ./track { Piece }
 import ./train { Engine }
 
@@ -36,6 +36,16 @@ pub fn Contract.forfeit(self) -> Int { @fee / 2 }
 // Whether the engine can take a whole load over the route.
 pub fn Contract.suits(self, engine: Engine, route: [Piece]) -> Bool {
   @wagons <= engine.limit_on(route).wagons
+}
+
+// The route to a contract's town, and the engines that could take a whole load over it.
+pub data Prospect { route: [Piece], able: List<Engine> }
+
+// How the load would fare on this track, with these engines. Returns none if the track doesn't join
+// the contract's town.
+pub fn Contract.prospect(self, face: Cliff, pieces: [Piece], engines: [Engine]) -> Prospect? {
+  route = try track.route_to(pieces, face, @town)
+  Prospect { route, able: engines.filter(engine => @suits(engine, route)) }
 }
 
 pub type State = coming | open | accepted | fulfilled | failed | lapsed

@@ -83,8 +83,8 @@ fn forecast(take trial: Company) -> List<Text> {
 fn has_new_opportunity(firm: Company) -> Bool {
   Contract.all.any(contract => {
     contract.opens == firm.season_number()
-      and track.route_to(firm.line.pieces, firm.face, contract.town) is some(route)
-      and Engine.all.any(engine => contract.suits(engine, route))
+      and contract.prospect(firm.face, firm.line.pieces, Engine.all) is some(prospect)
+      and not prospect.able.is_empty()
   })
 }
 

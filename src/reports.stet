@@ -1,7 +1,7 @@
 // The reports on progress, on earnings, and on what limits each train.
 import ./cliff { Ground, Town, plateau_height }
 import ./company { Company, Outcome }
-import ./contracts { Contract }
+import ./contracts { Contract, Prospect }
 import ./format { pounds, tabulate }
 import ./track { Line, Piece }
 import ./traffic { Cargo, Trip }
@@ -156,12 +156,13 @@ fn town_news(firm: Company, outcome: Outcome) -> List<Text> {
 }
 
 fn why_no_more_trains(firm: Company, outcome: Outcome, contract: Contract) -> Text {
-  route = track.route_to(firm.line.pieces[..outcome.finished_before], firm.face, contract.town)
+  open_track = firm.line.pieces[..outcome.finished_before]
+  prospect = contract.prospect(firm.face, open_track, firm.engines())
     else return "The {contract.town.title} wasn't open."
-  if firm.shed.any(assignment => contract.suits(assignment.engine, route)) {
-    "The hours ran out."
-  } else {
+  if prospect.able.is_empty() {
     "No engine in the shed could take the load."
+  } else {
+    "The hours ran out."
   }
 }
 
@@ -364,9 +365,8 @@ fn any_of(engines: [Engine]) -> Text {
 // Says which kinds of engine could take the contract's load over the plan, or why none could.
 fn outlook(firm: Company, contract: Contract) -> Text {
   number = contract.number()
-  route = track.route_to(firm.line.pieces, firm.face, contract.town)
+  Prospect { route, able } = contract.prospect(firm.face, firm.line.pieces, Engine.all)
     else return "The plan doesn't reach contract {number}'s town, the {contract.town.title}."
-  able = Engine.all.filter(engine => contract.suits(engine, route))
   if able.is_empty() {
     return "None could take contract {number}: {best_limit(Engine.all, route)}."
   }
@@ -390,10 +390,10 @@ pub fn contract_list(firm: Company) -> List<Text> {
 
 // Why no engine in the shed could take the contract's load over the plan, if none could.
 pub fn obstacle(firm: Company, contract: Contract) -> Text? {
-  route = track.route_to(firm.line.pieces, firm.face, contract.town)
+  engines = firm.engines()
+  Prospect { route, able } = contract.prospect(firm.face, firm.line.pieces, engines)
     else return "the plan doesn't reach the {contract.town.title}"
-  engines = firm.shed.map(assignment => assignment.engine)
-  if engines.any(engine => contract.suits(engine, route)) { return none }
+  if not able.is_empty() { return none }
   if engines.is_empty() { "the shed is empty" } else { best_limit(engines, route) }
 }
 
