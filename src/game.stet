@@ -5,6 +5,7 @@ import ./company { Company }
 import ./contracts { Contract }
 import ./drawing
 import ./format { pounds }
+import ./limit_report
 import ./manual
 import ./reports
 import ./track { Extension }
@@ -148,7 +149,7 @@ fn obey(edit firm: Company, command: Command) -> List<Text> {
     :undo_all => undo(edit firm, firm.line.planned().size)
     :plan => reports.stretches(firm.line.planned())
       + [reports.plan_summary(firm.line)]
-      + reports.limits(firm.face, firm.line.pieces)
+      + limit_report.by_town(firm.face, firm.line.pieces)
     :engines => reports.catalog() + reports.shed(firm) + [reports.filling(firm)]
     :buy(engine) => {
       firm.buy(engine)
@@ -180,7 +181,7 @@ fn obey(edit firm: Company, command: Command) -> List<Text> {
     :report => reports.status(firm)
       + reports.books(firm)
       + [""]
-      + reports.limits(firm.face, firm.line.finished())
+      + limit_report.by_town(firm.face, firm.line.finished())
     :rules => manual.rules()
     :help => manual.help()
     :quit => ["You hand in your notice."]

@@ -3,6 +3,7 @@ import ./cliff { Ground, Town, plateau_height }
 import ./company { Company, Outcome }
 import ./contracts { Contract, Prospect }
 import ./format { pounds, tabulate }
+import ./limit_report { best_limit, blame, describe }
 import ./track { Line, Piece }
 import ./traffic { Cargo, Trip }
 import ./train { Engine }
@@ -10,40 +11,6 @@ import ./train { Engine }
 fn date(seasons_played: Size) -> Text {
   year = seasons_played / company.Season.all.size + 1
   "{company.season_after(seasons_played).title} of year {year}"
-}
-
-// A stretch is a spur, or a run of lengths at one grade.
-fn describe(stretch: [Piece]) -> Text {
-  start = stretch[0].start.label()
-  match stretch[0].shape {
-    :spur(columns) => "{columns * track.places_per_column}-place spur at {start}"
-    :length(grade) => "{grade}% grade from {start} to {track.end_of(stretch).label()}"
-  }
-}
-
-// The most wagons, and the stretch that allows no more. On the quay, the stretch is empty.
-data Blame { wagons: Int, stretch: List<Piece> }
-
-spec fn Blame.is_true_of(self, engine: Engine, route: [Piece]) -> Bool {
-  (every piece in route { train.can_pass(engine, @wagons, piece) })
-    and (every piece in @stretch {
-      route.has(piece) and not train.can_pass(engine, @wagons + 1, piece)
-    })
-    and if @stretch.is_empty() { route.is_empty() and @wagons == engine.pull }
-}
-
-fn blame(engine: Engine, route: [Piece]) -> Blame {
-  claim result.is_true_of(engine, route)
-
-  limit = engine.limit_on(route)
-  at = limit.stretch else return Blame { wagons: limit.wagons, stretch: [] }
-  onward = route[at..]
-  count = onward.find_where(piece => piece.shape != onward[0].shape) else onward.size
-  Blame { wagons: limit.wagons, stretch: onward[..count] }
-}
-
-fn Blame.cells(self) -> List<Text> {
-  ["{@wagons}", if @stretch.is_empty() { "level quay" } else { describe(@stretch) }]
 }
 
 pub fn status(firm: Company) -> List<Text> {
@@ -234,29 +201,6 @@ pub fn books(firm: Company) -> List<Text> {
   )
 }
 
-// The longest train that each kind of engine could take to each town on `pieces`, and to their end.
-pub fn limits(face: cliff.Cliff, pieces: [Piece]) -> List<Text> {
-  var routes =
-    Town.all.filter_map(town => ("{town.title}", (try track.route_to(pieces, face, town)).size))
-  if routes.last()?.1 != pieces.size { routes.push((track.end_of(pieces).label(), pieces.size)) }
-
-  var rows: List<List<Text>> = [["Trains to", "Hours", "Engine", "Wagons", "Limited by the"]]
-  for (place, size) in routes {
-    route = pieces[..size]
-    for i, engine in Engine.all {
-      heading: List<Text> = if i == 0 {
-        [place, "{train.round_trip_hours(route)}"]
-      } else {
-        ["", ""]
-      }
-
-      rows.push(heading + [engine.title] + blame(engine, route).cells())
-    }
-  }
-
-  tabulate(rows, "LRLRL")
-}
-
 fn works(pieces: [Piece]) -> Text {
   grounds = pieces.flat_map(piece => piece.grounds)
   Ground.all
@@ -346,14 +290,6 @@ fn contract_row(firm: Company, contract: Contract) -> List<Text> {
     pounds(contract.fee),
     state,
   ]
-}
-
-// Names the engine that takes most over the route, or the cheapest on a tie, and what limits it.
-fn best_limit(engines: [Engine], route: [Piece]) -> Text {
-  best = engines.min_by(engine => (-engine.limit_on(route).wagons, engine.price))
-    else panic("there's an engine to choose")
-  limit = blame(best, route)
-  "the {best.title} takes {limit.wagons}, set by the {describe(limit.stretch)}"
 }
 
 fn any_of(engines: [Engine]) -> Text {

@@ -1,10 +1,4 @@
-import ./fixtures { company_after, planned_line, play, sawmill, surveyed_cliff, unload_one_train }
-
-test "a limit names the whole run of its grade, or its spur" {
-  route = planned_line([:lengths(2, 2), :lengths(2, 4), :spur(2), :lengths(2, 3)]).pieces
-  expect blame(:tank, route).cells() == ["5", "4% grade from D 40 ft to F 120 ft"]
-  expect blame(:mogul, route).cells() == ["8", "10-place spur at F 120 ft"]
-}
+import ./fixtures { company_after, planned_line, play, sawmill, unload_one_train }
 
 test "a season's report shows progress, earnings, and what limited each train" {
   var firm = company_after(sawmill)
@@ -40,19 +34,6 @@ test "with an empty shed, no trains run and the bills are just the overheads" {
     "The crew finished 0 pieces of track. Nothing more is planned.",
     "Freight earned £0. Track cost £0 and bills £120, which leaves £1,980.",
   ]
-}
-
-test "limits are given for each town on the line, and for its end" {
-  line = planned_line([:lengths(6, 2), :lengths(1, 3), :spur(1), :lengths(1, 1)])
-  expect limits(surveyed_cliff(), line.pieces).join("\n") == """
-      Trains to  Hours  Engine  Wagons  Limited by the
-      Sawmill       11  Tank         7  3% grade from H 120 ft to I 150 ft
-                        Mogul       12  3% grade from H 120 ft to I 150 ft
-                        Mallet      18  3% grade from H 120 ft to I 150 ft
-      H 160 ft      13  Tank         4  5-place spur at I 150 ft
-                        Mogul        3  5-place spur at I 150 ft
-                        Mallet       1  5-place spur at I 150 ft
-    """
 }
 
 test "a stretch lists its earthworks" {
