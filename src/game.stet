@@ -2,6 +2,7 @@
 import ./cliff
 import ./commands { Command, Count, Mistake, Verb }
 import ./company { Company }
+import ./contract_report
 import ./contracts { Contract }
 import ./drawing
 import ./format { pounds }
@@ -171,10 +172,10 @@ fn obey(edit firm: Company, command: Command) -> List<Text> {
       firm.set_filling(is_on)
       [reports.filling(firm)]
     }
-    :contracts => reports.contract_list(firm)
+    :contracts => contract_report.list(firm)
     :accept(number) => {
       contract = firm.accept(number)
-      reports.acceptance(firm, contract)
+      contract_report.acceptance(firm, contract)
     }
     :forecast => forecast(firm)
     :next(count) => play_seasons(edit firm, count)

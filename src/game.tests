@@ -1,6 +1,6 @@
 import ./cliff { Town }
 import ./fixtures {
-  checked_forecast, company_after, last_reply, last_season, plan_to_plateau, play, sawmill,
+  checked_forecast, company_after, last_reply, last_season, plan_to_plateau, play, quarry, sawmill,
   table_rows, whole_line,
 }
 import ./model
@@ -73,6 +73,21 @@ test "a forecast changes nothing, and comes true" {
 
 test "a run of seasons stops when the plan is built" {
   expect last_reply("lay 2 2; next 9").contains("(season 2 of 24)")
+}
+
+test "a run of seasons stops before a contract opens that could be taken over the plan" {
+  var firm = company_after("{sawmill}; buy mogul; next; {quarry}; next 9")
+  expect (firm.seasons_played, firm.cash) == (2, 204)
+}
+
+test "a run of seasons stops for an engine that isn't owned, but not for a load that none can take" {
+  var firm = company_after("{sawmill}; {quarry}; sell 1; next 9")
+  expect firm.season_number() == 3
+
+  // Contract 2 is still open, 3 is too long for the spur, and the plan is short of the others'
+  // towns.
+  _ = play(edit firm, "next 9")
+  expect firm.season_number() == 12
 }
 
 test "the supply share is set for every engine, or for one" {
@@ -383,9 +398,4 @@ test "a filled train stockpiles nothing for track that's planned later" {
     finished,
     left: "£1,660",
   )
-}
-
-test "`help` and `rules` cover filling" {
-  expect last_reply("help").contains("\n  fill on, fill off ")
-  expect last_reply("rules").contains("\nFILLING. ")
 }

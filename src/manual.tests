@@ -1,4 +1,16 @@
 import ./fixtures { gentle_line, last_reply, last_season, play }
+import ./game
+
+test "the welcome, `help` and `rules` cover contracts" {
+  expect game.opening(Company(1)).any(line => line.contains("Type `contracts`"))
+  expect last_reply("help").contains(each("\n  contracts ", "\n  accept NUMBER "))
+  expect last_reply("rules").contains("\nCONTRACTS. ")
+}
+
+test "`help` and `rules` cover filling" {
+  expect last_reply("help").contains("\n  fill on, fill off ")
+  expect last_reply("rules").contains("\nFILLING. ")
+}
 
 test "a modest win gets a ham, and one that leaves less than the capital doesn't" {
   (waste, score, reputation) = each(

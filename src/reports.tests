@@ -57,5 +57,3 @@ test "the plan's needs leave out what has been paid for and hauled" {
 
 expect catalog()[1].words().list() == ["Tank", "£200", "£30", "1", "14", "9", "7", "5", "4", "4"]
 expect shed(Company(1))[1] == "  1 Tank       50% of its hours       £100"
-expect any_of([:mallet]) == "A Mallet"
-expect any_of(Engine.all) == "A Tank, a Mogul or a Mallet"

@@ -1,9 +1,9 @@
 // Every warning: which commands give it, in what order, and in what words.
 import ./commands { Command }
 import ./company { Company }
+import ./contract_report
 import ./contracts { Contract }
 import ./format { pounds }
-import ./reports
 import ./track
 
 // The warnings that end the reply to a command, once it has been obeyed.
@@ -28,7 +28,7 @@ pub fn after_forecast(trial: Company) -> List<Text> { lost_concession(trial) }
 // Warns if no engine in the shed could take the contract's load over the plan.
 fn unsuitable_shed(firm: Company, number: Int) -> List<Text> {
   contract = contracts.numbered(number) else panic("the contract has been accepted")
-  reason = reports.obstacle(firm, contract) else return []
+  reason = contract_report.obstacle(firm, contract) else return []
   ["Warning: no engine in the shed could take the load, since {reason}."]
 }
 
