@@ -4,7 +4,7 @@ import ./fixtures {
   company_after, compare_with_model, gentle_line, last_reply, play, quarry, sawmill, table_rows,
 }
 import ./model
-import ./reports
+import ./season_report
 import ./traffic { Percent }
 
 // The state that `contracts` gives for each of the first few.
@@ -152,7 +152,7 @@ fn CheckedGame.play_season(edit self) {
   expected = model.next_season(@firm, @orders)
   outcome = @firm.play_season()
   compare_with_model(expected, @firm, outcome)
-  expect reports.season(@firm, outcome).filter(line => line.starts_with("Contract"))
+  expect season_report.describe(@firm, outcome).filter(line => line.starts_with("Contract"))
     == expected.news
   @orders = expected.orders
 }

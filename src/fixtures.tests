@@ -57,6 +57,9 @@ pub const quarry = "survey 3; survey 5; survey 6; to P 380; spur 3; to quarry"
 pub const onward =
   "survey 4; survey 7; survey 8; survey 11; survey 12; to E 770; spur 2; to mine; to Q 1200"
 
+// This leaves a piece half supplied, and time for only one train to the sawmill.
+pub const busy_summer = "{sawmill}; next; survey 3; lay 11 1; supply 95; next"
+
 pub const whole_line = "{sawmill}; {quarry}; {onward}"
 
 // This plans the top of the line so late that it falls just short, with the usual supply share.

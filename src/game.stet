@@ -9,6 +9,7 @@ import ./format { pounds }
 import ./limit_report
 import ./manual
 import ./reports
+import ./season_report
 import ./track { Extension }
 import ./train { Engine }
 import ./warnings
@@ -77,7 +78,7 @@ fn undo(edit firm: Company, count: Size) -> List<Text> {
 fn forecast(take trial: Company) -> List<Text> {
   outcome = trial.play_season()
   ["If you played this season now:"]
-    + reports.season(trial, outcome)
+    + season_report.describe(trial, outcome)
     + warnings.after_forecast(trial)
 }
 
@@ -95,7 +96,7 @@ fn play_seasons(edit firm: Company, count: Count) -> List<Text> {
   var lines = List<Text>()
   for _ in 0..count {
     outcome = firm.play_season()
-    lines += reports.season(firm, outcome) + [""]
+    lines += season_report.describe(firm, outcome) + [""]
     if firm.ending() is some(ending) {
       return lines + reports.books(firm) + manual.verdict(firm, ending)
     }

@@ -1,7 +1,6 @@
-import ./cliff { Town }
 import ./fixtures {
-  checked_forecast, company_after, last_reply, last_season, plan_to_plateau, play, quarry, sawmill,
-  table_rows, whole_line,
+  busy_summer, checked_forecast, company_after, last_reply, play, quarry, sawmill, table_rows,
+  whole_line,
 }
 import ./model
 
@@ -157,28 +156,6 @@ test "planning counts the track that's already there" {
   expect last_reply("lay 2 2; spur 1; lay 1 1").ends_with("to there: Tank 4, Mogul 3, Mallet 1.")
 }
 
-test "planned track doesn't count as progress" {
-  reply = last_reply("{sawmill}; sell 1; next")
-  expect reply.contains("finished 0 pieces of track. The next is waiting for 10 wagons")
-
-  (progress, _) = reply.cut_text("\nContract 1 can be accepted now")
-  expect progress.ends_with("The railhead is at B 0 ft, with 1200 ft to climb.")
-  expect not progress.contains("Sawmill")
-}
-
-test "a report says when the crew is waiting for money" {
-  waste = "buy mallet; sell 2; ".repeat(3)
-  expect last_reply("lay 1 0; next; {waste}survey 2; to M 0; next")
-    .contains("finished 9 pieces of track. The next is waiting for £160.")
-}
-
-// This leaves a piece half supplied, and time for only one train to the sawmill.
-const busy_summer = "{sawmill}; next; survey 3; lay 11 1; supply 95; next"
-
-test "a report counts the freight that supplies crowded out" {
-  expect last_reply(busy_summer).contains("Turned away at the Sawmill: 9 wagons, worth £81.")
-}
-
 test "`undo all` drops the whole plan, apart from a piece that the crew has begun" {
   expect last_reply("lay 3 2; undo all")
     == "Nothing is planned. The line ends at B 0 ft, heading east."
@@ -228,60 +205,6 @@ test "the score of a game that's won is its cash" {
   // The runs of seasons stop as contracts 2, 4, 6 and 10 open.
   expect play(edit firm, "next 9; next 7; next 3; buy mogul; next 15; next 14; next 6").lines
     .has("The concession has ended with the line open. You win, with £{firm.cash.with_commas()}.")
-}
-
-test "reaching the plateau in season 24 promises no freight" {
-  expect last_reply("{last_season}; supply 100; {each("forecast", "next")}")
-    .contains("\nThe line has reached the Plateau!\n")
-}
-
-test "reaching a town as the money runs out promises no freight" {
-  // On this cliff, the last piece to the sawmill is paid for a season before it's finished.
-  var firm = Company(-10160347177)
-  _ = play(edit firm, "{sawmill}; next; buy mallet; buy mogul")
-  expect play(edit firm, each("forecast", "next")).lines.has("The line has reached the Sawmill!")
-}
-
-// Forecasts a season and plays it. Returns whether it reached a town.
-fn check_promises(edit firm: Company) -> Bool {
-  lines = play(edit firm, "forecast").lines + play(edit firm, "next").lines
-  arrivals = lines.filter(line => line.starts_with("The line has reached"))
-  promises = lines.filter(line => line.contains("next season"))
-  expect if firm.is_trading() { promises == arrivals } else { promises.is_empty() }
-  not arrivals.is_empty()
-}
-
-test "freight from the upper towns is promised in season 23, but not in season 24" {
-  var firm = Company(1)
-  (town, target) = each((Town.quarry, "quarry"), (Town.mine, "mine"), (Town.plateau, "Q 1200"))
-
-  // The line waits one piece short of the town. With no sawmill, the money wouldn't last.
-  _ = play(edit firm, "{whole_line}; fill on; supply 70")
-  while model.distance_to(town, firm.line.pieces, firm.face) is not none { firm.unplan(1) }
-  season = each(23, 24)
-  while firm.season_number() < season { _ = firm.play_season() }
-
-  _ = play(edit firm, "to {target}; buy mallet; supply 100")
-  expect check_promises(edit firm)
-}
-
-test "whenever the money runs out, no report promises another season" {
-  var ruined_on_arrival = 0
-  for number in 1..=40 {
-    // Work begins in the winter, when it often stops partway through the piece to the sawmill.
-    var firm = Company(number)
-    _ = play(edit firm, "next; next; next")
-    plan_to_plateau(edit firm, 3, 2)
-    while firm.is_trading() {
-      var spendthrift = copy firm
-      while spendthrift.cash >= 500 { _ = play(edit spendthrift, "buy tank; sell 2") }
-      _ = play(edit spendthrift, "buy tank; buy tank")
-      if check_promises(edit spendthrift) and spendthrift.cash < 0 { ruined_on_arrival += 1 }
-      _ = check_promises(edit firm)
-    }
-  }
-
-  expect ruined_on_arrival > 0
 }
 
 const filling_on =
