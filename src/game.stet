@@ -8,8 +8,10 @@ import ./drawing
 import ./format { pounds }
 import ./limit_report
 import ./manual
-import ./reports
+import ./plan_report
 import ./season_report
+import ./shed_report
+import ./status_report
 import ./track { Extension }
 import ./train { Engine }
 import ./warnings
@@ -60,14 +62,14 @@ fn extend(edit firm: Company, extension: Extension) -> List<Text> {
   size_before = firm.line.pieces.size
   firm.extend(extension)
   longest = Engine.all.map(engine => "{engine.title} {engine.limit_on(firm.line.pieces).wagons}")
-  reports.stretches(firm.line.pieces[size_before..])
-    + [reports.plan_summary(firm.line), "Wagons in a train to there: {longest.join(", ")}."]
+  plan_report.stretches(firm.line.pieces[size_before..])
+    + [plan_report.summary(firm.line), "Wagons in a train to there: {longest.join(", ")}."]
 }
 
 fn undo(edit firm: Company, count: Size) -> List<Text> {
   planned_before = firm.line.planned().size
   firm.unplan(count)
-  var lines: List<Text> = [reports.plan_summary(firm.line)]
+  var lines: List<Text> = [plan_report.summary(firm.line)]
   if count >= planned_before and not firm.line.planned().is_empty() {
     lines.push("The crew has begun that piece, so it stays.")
   }
@@ -98,7 +100,7 @@ fn play_seasons(edit firm: Company, count: Count) -> List<Text> {
     outcome = firm.play_season()
     lines += season_report.describe(firm, outcome) + [""]
     if firm.ending() is some(ending) {
-      return lines + reports.books(firm) + manual.verdict(firm, ending)
+      return lines + status_report.books(firm) + manual.verdict(firm, ending)
     }
 
     losses = warnings.between_seasons(firm)
@@ -108,7 +110,7 @@ fn play_seasons(edit firm: Company, count: Count) -> List<Text> {
     if has_new_opportunity(firm) { break }
   }
 
-  lines + reports.status(firm)
+  lines + status_report.summary(firm)
 }
 
 // Returns the reply, apart from the warnings that `respond` adds.
@@ -149,29 +151,29 @@ fn obey(edit firm: Company, command: Command) -> List<Text> {
     :extend(extension) => extend(edit firm, extension)
     :undo(count) => undo(edit firm, count)
     :undo_all => undo(edit firm, firm.line.planned().size)
-    :plan => reports.stretches(firm.line.planned())
-      + [reports.plan_summary(firm.line)]
+    :plan => plan_report.stretches(firm.line.planned())
+      + [plan_report.summary(firm.line)]
       + limit_report.by_town(firm.face, firm.line.pieces)
-    :engines => reports.catalog() + reports.shed(firm) + [reports.filling(firm)]
+    :engines => shed_report.catalog() + shed_report.list(firm) + [shed_report.filling(firm)]
     :buy(engine) => {
       firm.buy(engine)
-      reports.shed(firm) + ["You bought a {engine.title}, and have {pounds(firm.cash)}."]
+      shed_report.list(firm) + ["You bought a {engine.title}, and have {pounds(firm.cash)}."]
     }
     :sell(number) => {
       engine = firm.sell(number)
-      reports.shed(firm) + ["You sold a {engine.title}, and have {pounds(firm.cash)}."]
+      shed_report.list(firm) + ["You sold a {engine.title}, and have {pounds(firm.cash)}."]
     }
     :supply(share, some(number)) => {
       firm.set_supply_share(number, share)
-      reports.shed(firm)
+      shed_report.list(firm)
     }
     :supply(share, none) => {
       for number in 1..=firm.shed.size { firm.set_supply_share(number, share) }
-      reports.shed(firm)
+      shed_report.list(firm)
     }
     :fill(is_on) => {
       firm.set_filling(is_on)
-      [reports.filling(firm)]
+      [shed_report.filling(firm)]
     }
     :contracts => contract_report.list(firm)
     :accept(number) => {
@@ -180,8 +182,8 @@ fn obey(edit firm: Company, command: Command) -> List<Text> {
     }
     :forecast => forecast(firm)
     :next(count) => play_seasons(edit firm, count)
-    :report => reports.status(firm)
-      + reports.books(firm)
+    :report => status_report.summary(firm)
+      + status_report.books(firm)
       + [""]
       + limit_report.by_town(firm.face, firm.line.finished())
     :rules => manual.rules()
@@ -191,7 +193,7 @@ fn obey(edit firm: Company, command: Command) -> List<Text> {
 }
 
 pub fn opening(firm: Company) -> List<Text> {
-  manual.welcome() + [""] + drawing.draw(firm.face, firm.line) + [""] + reports.status(firm)
+  manual.welcome() + [""] + drawing.draw(firm.face, firm.line) + [""] + status_report.summary(firm)
 }
 
 pub fn respond(edit firm: Company, typed: Str) -> Reply {

@@ -129,29 +129,6 @@ test "no run of commands crashes the game, or disturbs finished track" (orders: 
   }
 }
 
-test "the plan prices each kind of ground as the rules say" {
-  // At sea level, columns J, K, P and Q are scree, L and M are crag, and O is a ravine.
-  expect last_reply("survey 2; survey 3; lay 18 0")
-    .contains("to T 0 ft  £800  252 wagons  4 embankments, 1 trestle, 2 cuttings\n")
-  expect last_reply("survey 2; to J 0; spur 3")
-    .contains("spur at J 0 ft  £840  64 wagons  1 embankment, 2 cuttings\n")
-}
-
-test "the books show each pound under its own heading" {
-  books = """
-      Investors' capital  £2,000
-      Freight               £144
-      Contracts               £0
-      Surveys               -£40
-      Track                -£140
-      Engines              -£200
-      Bills                -£300
-      Forfeits                £0
-      Cash                £1,464
-    """
-  expect last_reply("{sawmill}; buy mogul; sell 2; next; next; report").contains(books)
-}
-
 test "planning counts the track that's already there" {
   expect last_reply("lay 2 2; spur 1; lay 1 1").ends_with("to there: Tank 4, Mogul 3, Mallet 1.")
 }
@@ -206,25 +183,6 @@ test "the score of a game that's won is its cash" {
   expect play(edit firm, "next 9; next 7; next 3; buy mogul; next 15; next 14; next 6").lines
     .has("The concession has ended with the line open. You win, with £{firm.cash.with_commas()}.")
 }
-
-const filling_on =
-  "Filling is on: a supply train also brings what it can for the pieces that follow."
-
-const filling_off = "Filling is off: a supply train brings only what one piece needs."
-
-test "`fill` says which setting is now in force, and so does `engines`" {
-  (script, setting) = each(
-    ("fill on", filling_on),
-    ("fill on; fill on", filling_on),
-    ("fill on; fill off", filling_off),
-    ("fill off", filling_off),
-  )
-
-  expect last_reply(script) == setting
-  expect last_reply("{script}; {each("next", "sell 1", "buy mogul")}; engines").ends_with(setting)
-}
-
-expect last_reply("engines").ends_with(filling_off)
 
 test "any other form of `fill` is told how to type it, and changes nothing" {
   var firm = company_after(each("fill on", "fill off"))

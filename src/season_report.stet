@@ -4,7 +4,7 @@ import ./company { Company, Outcome }
 import ./contract_report
 import ./format { pounds, tabulate }
 import ./limit_report { blame }
-import ./reports { date }
+import ./status_report { date }
 import ./track
 import ./traffic { Cargo, Trip }
 import ./train { Engine }
