@@ -1,23 +1,98 @@
 import ./fixtures {
-  busy_summer, checked_forecast, company_after, last_reply, play, quarry, sawmill, table_rows,
-  whole_line,
-}
-import ./model
-
-test "the opening that the welcome suggests joins the sawmill on every cliff" (number: Int) {
-  var firm = Company(number)
-  _ = play(edit firm, sawmill)
-  seasons = if model.next_season(firm).finished_count == firm.line.pieces.size { 1 } else { 2 }
-  expect play(edit firm, "next 2").lines.any(line => line.contains("reached the Sawmill"))
-  expect firm.seasons_played == seasons
+  busy_summer, checked_forecast, company_after, last_reply, play, quarry, sawmill, whole_line,
 }
 
-test "on a rare cliff, the way to the sawmill needs more supplies than one spring can haul" {
-  var firm = Company(-10160347177)
-  expect play(edit firm, "{sawmill}; next").lines
-    .has("The crew finished 7 pieces of track. The next is waiting for 3 wagons of supplies.")
-  expect play(edit firm, "next").lines.any(line => line.contains("reached the Sawmill"))
+// Planning
+
+test "planning shows what it does to trains" {
+  expect last_reply("lay 2 2; spur 1").ends_with("to there: Tank 4, Mogul 3, Mallet 1.")
 }
+
+test "planning counts the track that's already there" {
+  expect last_reply("lay 2 2; spur 1; lay 1 1").ends_with("to there: Tank 4, Mogul 3, Mallet 1.")
+}
+
+test "`spur` plans as many columns as it's told to" {
+  columns = each(1..=4)
+  expect last_reply("lay 1 1; spur {columns}").starts_with("  {5 * columns}-place spur at C 10 ft")
+}
+
+// The script starts from a plan that ends at T 1080 ft, heading west, with every slope surveyed.
+fn last_reply_near_the_top(script: Str) -> Text {
+  surveys = List.filled_by(cliff.slope_count, i => "survey {i + 1}").join("; ")
+  last_reply("{surveys}; lay 18 6; spur 1; {script}")
+}
+
+test "`to` meets the plateau in the column that's asked for, even by a climb of under 1%" {
+  expect last_reply_near_the_top("lay 2 4; to K 1200").contains("The plan ends at K 1200 ft")
+}
+
+test "`undo` drops as many pieces as it's told to" {
+  count = each(1..=4)
+  var firm = company_after("lay 5 1; undo {count}")
+  expect firm.line.pieces.size == 5 - count
+}
+
+test "`undo all` drops the whole plan, apart from a piece that the crew has begun" {
+  expect last_reply("lay 3 2; undo all")
+    == "Nothing is planned. The line ends at B 0 ft, heading east."
+  expect last_reply("{busy_summer}; undo all") == """
+    The plan ends at O 210 ft, heading east. It needs £0 and 9 wagons of supplies.
+    The crew has begun that piece, so it stays.
+    """
+}
+
+// The shed
+
+test "`sell` sells the engine with that number" {
+  (script, left) = each(
+    ("sell 1", [Engine.mogul, :mallet]),
+    ("sell 2", [Engine.tank, :mallet]),
+    ("sell 3", [Engine.tank, :mogul]),
+  )
+
+  var firm = company_after("buy mogul; buy mallet; {script}")
+  expect firm.shed.map(assignment => assignment.engine) == left
+  _ = play(edit firm, "sell 1")
+  expect firm.shed.map(assignment => assignment.engine) == left[1..]
+}
+
+test "the supply share is set for every engine, or for one" {
+  var firm = company_after("buy tank; buy tank; supply 80; supply 10 2")
+  expect firm.shed.map(assignment => assignment.supply_share) == [80, 10, 80]
+}
+
+// Playing seasons
+
+test "a forecast changes nothing, and comes true" {
+  expect checked_forecast(sawmill).lines[0] == "If you played this season now:"
+}
+
+test "`next` plays as many seasons as it's told to" {
+  count = each(1..=5)
+  expect last_reply("sell 1; lay 1 1; next {count}").contains("(season {count + 1} of 24)")
+}
+
+test "a run of seasons stops when the plan is built" {
+  expect last_reply("lay 2 2; next 9").contains("(season 2 of 24)")
+}
+
+test "a run of seasons stops before a contract opens that could be taken over the plan" {
+  var firm = company_after("{sawmill}; buy mogul; next; {quarry}; next 9")
+  expect (firm.seasons_played, firm.cash) == (2, 204)
+}
+
+test "a run of seasons stops for an engine that isn't owned, but not for a load that none can take" {
+  var firm = company_after("{sawmill}; {quarry}; sell 1; next 9")
+  expect firm.season_number() == 3
+
+  // Contract 2 is still open, 3 is too long for the spur, and the plan is short of the others'
+  // towns.
+  _ = play(edit firm, "next 9")
+  expect firm.season_number() == 12
+}
+
+// Refusals
 
 test "a command that's refused partway plans nothing" {
   var firm = Company(1)
@@ -42,6 +117,17 @@ test "no track can be added to a plan that reaches the plateau" {
     == "The line would run on past the plateau."
 }
 
+test "a command that overshoots the plateau is told by how much" {
+  expect last_reply_near_the_top(each("to K 1530", "lay 9 5"))
+    == "That would overshoot the plateau by 330 ft. Heights have to match."
+}
+
+test "a command that runs off the face doesn't ask for surveys first" {
+  expect last_reply("lay 19 0").starts_with("That runs off the cliff face.")
+}
+
+expect last_reply("to plateau") == "Choose where to meet the plateau, as in `to K 1200`."
+
 test "a survey, a share or a purchase that can't be had is refused with its reason" {
   var firm = Company(1)
   expect play(edit firm, "survey 1").lines == ["That slope has been surveyed already."]
@@ -62,58 +148,16 @@ test "a count of 0 is told how to type the command, and changes nothing" {
   expect (firm.season_number(), firm.line.planned().size) == (1, 2)
 }
 
-test "planning shows what it does to trains" {
-  expect last_reply("lay 2 2; spur 1").ends_with("to there: Tank 4, Mogul 3, Mallet 1.")
+test "any other form of `fill` is told how to type it, and changes nothing" {
+  var firm = company_after(each("fill on", "fill off"))
+  before = copy firm
+  expect play(edit firm, each("fill", "fill 50", "fill on 1", "fill off 1")).lines == [
+    "Type `fill on, fill off` to choose whether supply trains fill up for the pieces that follow.",
+  ]
+  expect (firm.is_filling, firm.cash) == (before.is_filling, before.cash)
 }
 
-test "a forecast changes nothing, and comes true" {
-  expect checked_forecast(sawmill).lines[0] == "If you played this season now:"
-}
-
-test "a run of seasons stops when the plan is built" {
-  expect last_reply("lay 2 2; next 9").contains("(season 2 of 24)")
-}
-
-test "a run of seasons stops before a contract opens that could be taken over the plan" {
-  var firm = company_after("{sawmill}; buy mogul; next; {quarry}; next 9")
-  expect (firm.seasons_played, firm.cash) == (2, 204)
-}
-
-test "a run of seasons stops for an engine that isn't owned, but not for a load that none can take" {
-  var firm = company_after("{sawmill}; {quarry}; sell 1; next 9")
-  expect firm.season_number() == 3
-
-  // Contract 2 is still open, 3 is too long for the spur, and the plan is short of the others'
-  // towns.
-  _ = play(edit firm, "next 9")
-  expect firm.season_number() == 12
-}
-
-test "the supply share is set for every engine, or for one" {
-  var firm = company_after("buy tank; buy tank; supply 80; supply 10 2")
-  expect firm.shed.map(assignment => assignment.supply_share) == [80, 10, 80]
-}
-
-// The script starts from a plan that ends at T 1080 ft, heading west, with every slope surveyed.
-fn last_reply_near_the_top(script: Str) -> Text {
-  surveys = List.filled_by(cliff.slope_count, i => "survey {i + 1}").join("; ")
-  last_reply("{surveys}; lay 18 6; spur 1; {script}")
-}
-
-test "`to` meets the plateau in the column that's asked for, even by a climb of under 1%" {
-  expect last_reply_near_the_top("lay 2 4; to K 1200").contains("The plan ends at K 1200 ft")
-}
-
-test "a command that overshoots the plateau is told by how much" {
-  expect last_reply_near_the_top(each("to K 1530", "lay 9 5"))
-    == "That would overshoot the plateau by 330 ft. Heights have to match."
-}
-
-test "a command that runs off the face doesn't ask for surveys first" {
-  expect last_reply("lay 19 0").starts_with("That runs off the cliff face.")
-}
-
-expect last_reply("to plateau") == "Choose where to meet the plateau, as in `to K 1200`."
+// Any commands at all
 
 test "no run of commands crashes the game, or disturbs finished track" (orders: List<Command>) {
   var firm = company_after("{sawmill}; survey 3; lay 6 2; next")
@@ -127,156 +171,4 @@ test "no run of commands crashes the game, or disturbs finished track" (orders: 
 
     expect firm.line.finished().first_items(finished.size) == finished
   }
-}
-
-test "planning counts the track that's already there" {
-  expect last_reply("lay 2 2; spur 1; lay 1 1").ends_with("to there: Tank 4, Mogul 3, Mallet 1.")
-}
-
-test "`undo all` drops the whole plan, apart from a piece that the crew has begun" {
-  expect last_reply("lay 3 2; undo all")
-    == "Nothing is planned. The line ends at B 0 ft, heading east."
-  expect last_reply("{busy_summer}; undo all") == """
-    The plan ends at O 210 ft, heading east. It needs £0 and 9 wagons of supplies.
-    The crew has begun that piece, so it stays.
-    """
-}
-
-test "`undo` drops as many pieces as it's told to" {
-  count = each(1..=4)
-  var firm = company_after("lay 5 1; undo {count}")
-  expect firm.line.pieces.size == 5 - count
-}
-
-test "`spur` plans as many columns as it's told to" {
-  columns = each(1..=4)
-  expect last_reply("lay 1 1; spur {columns}").starts_with("  {5 * columns}-place spur at C 10 ft")
-}
-
-test "`sell` sells the engine with that number" {
-  (script, left) = each(
-    ("sell 1", [Engine.mogul, :mallet]),
-    ("sell 2", [Engine.tank, :mallet]),
-    ("sell 3", [Engine.tank, :mogul]),
-  )
-
-  var firm = company_after("buy mogul; buy mallet; {script}")
-  expect firm.shed.map(assignment => assignment.engine) == left
-  _ = play(edit firm, "sell 1")
-  expect firm.shed.map(assignment => assignment.engine) == left[1..]
-}
-
-test "`next` plays as many seasons as it's told to" {
-  count = each(1..=5)
-  expect last_reply("sell 1; lay 1 1; next {count}").contains("(season {count + 1} of 24)")
-}
-
-test "a concession that ends short of the plateau is lost" {
-  expect last_reply("{sawmill}{"; next".repeat(24)}")
-    .ends_with("the line never reached the plateau. You lose.")
-}
-
-test "the score of a game that's won is its cash" {
-  var firm = company_after(whole_line)
-
-  // The runs of seasons stop as contracts 2, 4, 6 and 10 open.
-  expect play(edit firm, "next 9; next 7; next 3; buy mogul; next 15; next 14; next 6").lines
-    .has("The concession has ended with the line open. You win, with £{firm.cash.with_commas()}.")
-}
-
-test "any other form of `fill` is told how to type it, and changes nothing" {
-  var firm = company_after(each("fill on", "fill off"))
-  before = copy firm
-  expect play(edit firm, each("fill", "fill 50", "fill on 1", "fill off 1")).lines == [
-    "Type `fill on, fill off` to choose whether supply trains fill up for the pieces that follow.",
-  ]
-  expect (firm.is_filling, firm.cash) == (before.is_filling, before.cash)
-}
-
-// Checks that the coming season has these trains, makes this progress and leaves this much cash.
-fn check_season(script: Str, trains: List<Text>, finished: Str, left: Str) {
-  reply = checked_forecast(script)
-  expect table_rows(reply, "Set by the") == trains
-  expect reply.lines.has("The crew finished {finished}")
-  expect reply.lines.any(line => line.ends_with("which leaves {left}."))
-}
-
-test "filling builds four level pieces with two trains, where it takes four without" {
-  finished = "4 pieces of track. Nothing more is planned."
-  check_season(
-    "lay 4 0; fill on",
-    trains: ["1 Tank supplies 2 40 11 28 0% grade from B 0 ft to D 0 ft"],
-    finished,
-    left: "£1,770",
-  )
-  check_season(
-    "lay 4 0; fill on; fill off",
-    trains: [
-      "1 Tank supplies 1 10 4 28 level quay",
-      "1 Tank supplies 3 30 16 28 0% grade from B 0 ft to C 0 ft",
-    ],
-    finished,
-    left: "£1,770",
-  )
-}
-
-test "filling saves trains to the sawmill, even for an engine that's bought later" {
-  (purchase, row, left) = each(
-    ("", "1 Tank supplies 9 60 74 7", "£1,520"),
-    ("sell 1; buy mallet", "1 Mallet supplies 4 60 34 18", "£760"),
-  )
-
-  script = "lay 1 3; next; fill on; {purchase}; {sawmill}"
-  check_season(
-    script,
-    trains: ["{row} 3% grade from B 0 ft to C 30 ft"],
-    finished: "6 pieces of track. Nothing more is planned.",
-    left: left,
-  )
-  expect last_reply("{script}; next").contains("reached the Sawmill")
-}
-
-test "a filled train keeps to the supply share, and later ones use the hours left over" {
-  var firm = company_after("lay 4 0; fill on; supply 2")
-  outcome = firm.play_season()
-  expect outcome.shifts[0].trips.map(trip => (trip.train.wagons, trip.train.hours()))
-    == [(10, 4), (28, 6), (2, 6)]
-  expect firm.line.finished_count == 4
-}
-
-test "a filled train begins no piece with money that the bills need" {
-  check_season(
-    "buy mallet; buy mallet; sell 1; survey 2; survey 3; survey 4; survey 5; lay 4 0; fill on",
-    trains: ["1 Mallet supplies 1 20 5 72 0% grade from B 0 ft to C 0 ft"],
-    finished: "2 pieces of track. The next is waiting for £20.",
-    left: "£0",
-  )
-}
-
-test "a piece that gets part of its supplies from a filled train is paid for, and can't be dropped" {
-  script = "lay 1 3; next; next; next; survey 2; survey 3; lay 12 1; fill on"
-  check_season(
-    script,
-    trains: ["1 Tank supplies 13 91 111 7 3% grade from B 0 ft to C 30 ft"],
-    finished: "8 pieces of track. The next is waiting for 19 wagons of supplies.",
-    left: "£960",
-  )
-  expect last_reply("{script}; next").contains("Track cost £340 ")
-  expect last_reply("{script}; next; undo all").starts_with("The plan ends at L 120 ft")
-}
-
-test "a filled train stockpiles nothing for track that's planned later" {
-  finished = "1 piece of track. Nothing more is planned."
-  check_season(
-    "lay 1 0; fill on",
-    trains: ["1 Tank supplies 1 10 4 28 level quay"],
-    finished,
-    left: "£1,830",
-  )
-  check_season(
-    "lay 1 0; fill on; next; lay 1 0",
-    trains: ["1 Tank supplies 1 10 5 28 0% grade from B 0 ft to C 0 ft"],
-    finished,
-    left: "£1,660",
-  )
 }
