@@ -286,28 +286,32 @@ pub fn Company.play_season(edit self) -> Outcome {
   finished_before = @line.finished_count
   in_hand = @contracts_that_are(:accepted)
   bills = @bills()
-  budget = @cash - bills
   var shifts = @shed.map(assignment => Shift(assignment, season_after(seasons_before).hours))
   proof traffic.idle_shifts_carry_nothing(shifts)
 
+  // Supplies go first, for their share of the hours. The crew can't count on takings that haven't
+  // come yet, and keeps back the forfeit of each contract that's due now, in case it falls short.
   kept_back = @orders.at_stake(season)
+  first_budget = @cash - bills - kept_back
   var spent =
-    traffic.haul_supplies(edit shifts, edit @line, budget - kept_back, :reserved, @is_filling)
+    traffic.haul_supplies(edit shifts, edit @line, first_budget, :supply_share, @is_filling)
+
+  // Contracts and then freight come next, but not over the track that was just finished.
   open_track = @line.pieces[..finished_before]
   balances = traffic.haul_contracts(edit shifts, edit @orders, season, open_track, @face)
   earned = traffic.haul_freight(edit shifts, open_track, @face)
+
+  // A contract that was just fulfilled is no longer at stake. What still is, is lost.
   forfeits = @orders.at_stake(season)
   proof contracts.forfeits_add_up(old @orders, @orders, season)
-  takings = earned + balances - forfeits
-  spent += traffic.haul_supplies(
-    edit shifts,
-    edit @line,
-    budget + takings - spent,
-    :remaining,
-    @is_filling,
-  )
 
-  @cash += takings - spent - bills
+  // Supplies go again, so that no hours are wasted. By now the season's takings and debts are
+  // known, and the crew may spend all the cash that it would otherwise end with.
+  takings = earned + balances
+  spare_cash = @cash + takings - spent - bills - forfeits
+  spent += traffic.haul_supplies(edit shifts, edit @line, spare_cash, :hours_left, @is_filling)
+
+  @cash += takings - spent - bills - forfeits
   @books.freight += earned
   @books.contracts += balances
   @books.track += spent

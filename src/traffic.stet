@@ -63,6 +63,7 @@ pub proof fn idle_shifts_carry_nothing(shifts: [Shift]) {
 
 pub fn Shift.new(assignment: Assignment, hours: Size) -> Shift { Shift { assignment, hours } }
 
+// Whether one more round trip would fit in this share of the hours, along with those already used.
 fn Shift.has_time_for(self, route: [Piece], share: Percent = 100) -> Bool {
   @hours_used + train.round_trip_hours(route) <= @hours * share / 100
 }

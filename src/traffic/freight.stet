@@ -131,6 +131,7 @@ pub fn haul_freight(edit shifts: List<Shift>, open_track: [Piece], face: Cliff) 
   var yards = open_yards(open_track, face)
   var earned = 0
   while best_offer(shifts, yards) is some(offer) {
+    // What a town has sent and what still waits there never add up to more than it offers.
     invariant every town: Town {
       carried(shifts, :freight(town))
           - carried(old shifts, :freight(town))
@@ -144,14 +145,19 @@ pub fn haul_freight(edit shifts: List<Shift>, open_track: [Piece], face: Cliff) 
     yard.waiting -= offer.train.wagons
     earned += offer.fare
     trip = Trip { cargo: :freight(yard.town), train: offer.train }
+
+    // The trip takes its yard's route, which leads to the town, and it's all that the shifts gain.
     prove trip.serves_town(open_track, face)
     shifts[offer.shift].run(trip)
     prove only_adds(before, shifts, added => added.serves_town(open_track, face))
+
+    // Only one shift changed, so the totals over all of them grow by just this train's wagons.
     prove every cargo: Cargo {
       carried(shifts, cargo) - carried(before, cargo)
         == if cargo == Cargo.freight(yard.town) { wagons } else { 0 }
     }
 
+    // Fares are worked out from those totals, and so grow by just what was added to `earned`.
     prove fares(shifts) == fares(before) + wagons * yard.town.rate
   }
 

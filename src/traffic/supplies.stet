@@ -5,7 +5,8 @@ pub spec fn Trip.brings_supplies(self, finished: [Piece]) -> Bool {
   @cargo is :supplies and @train.route.is_prefix_of(finished)
 }
 
-pub type SupplyHours = reserved | remaining
+// Which of an engine's hours supplies may use: those of its supply share, or all that are left.
+pub type Allowance = supply_share | hours_left
 
 // A piece is paid for when its first supplies are sent.
 pub fn payment_due(line: Line) -> Int {
@@ -84,7 +85,7 @@ fn Shift.haul_supplies(
   edit self,
   edit line: Line,
   budget: Int,
-  hours: SupplyHours,
+  allowance: Allowance,
   is_filling: Bool,
 ) -> Int {
   claim 0 <= result <= max(budget, 0)
@@ -95,9 +96,9 @@ fn Shift.haul_supplies(
     @carried(cargo) == (old self).carried(cargo) + unloaded(cargo, old line, line)
   }
 
-  share = match hours {
-    :reserved => @assignment.supply_share
-    :remaining => 100
+  share = match allowance {
+    :supply_share => @assignment.supply_share
+    :hours_left => 100
   }
 
   var spent = 0
@@ -113,8 +114,8 @@ pub fn haul_supplies(
   edit shifts: List<Shift>,
   edit line: Line,
   budget: Int,
-  hours: SupplyHours,
-  is_filling: Bool = false,
+  allowance: Allowance,
+  is_filling: Bool,
 ) -> Int {
   claim 0 <= result <= max(budget, 0)
   claim result == line.outlay() - (old line).outlay()
@@ -126,7 +127,7 @@ pub fn haul_supplies(
 
   var spent = 0
   for s in 0..shifts.size {
-    spent += shifts[s].haul_supplies(edit line, budget - spent, hours, is_filling)
+    spent += shifts[s].haul_supplies(edit line, budget - spent, allowance, is_filling)
   }
 
   spent

@@ -5,25 +5,32 @@ import ../fixtures {
 
 test "each supply train runs further than the last piece's, until the hours are gone" {
   var line = planned_line([:lengths(2, 3)]), shifts = one_tank(hours: 13)
-  expect haul_supplies(edit shifts, edit line, budget: 999, :remaining) == 2 * Ground.meadow.price
+  expect haul_supplies(edit shifts, edit line, budget: 999, :hours_left, is_filling: false)
+    == 2 * Ground.meadow.price
   expect loads(shifts[0]) == [10, 7]
   expect (shifts[0].hours_used, line.finished_count, line.supplies_on_site) == (10, 1, 7)
 }
 
 test "supplies keep to their share of the hours" {
   var line = planned_line([:lengths(2, 3)]), shifts = one_tank(hours: 80, supply_share: 10)
-  _ = haul_supplies(edit shifts, edit line, budget: 999, :reserved)
+  _ = haul_supplies(edit shifts, edit line, budget: 999, :supply_share, is_filling: false)
   expect loads(shifts[0]) == [10]
 }
 
 test "no piece is begun that can't be paid for, but one that's paid for is finished" {
   var line = planned_line([:lengths(3, 3)]), shifts = one_tank(hours: 13)
-  expect haul_supplies(edit shifts, edit line, Ground.meadow.price - 1, :remaining) == 0
+  expect haul_supplies(
+    edit shifts,
+    edit line,
+    Ground.meadow.price - 1,
+    :hours_left,
+    is_filling: false,
+  ) == 0
   expect loads(shifts[0]).is_empty()
 
-  _ = haul_supplies(edit shifts, edit line, 2 * Ground.meadow.price, :remaining)
+  _ = haul_supplies(edit shifts, edit line, 2 * Ground.meadow.price, :hours_left, is_filling: false)
   shifts = one_tank(hours: 100)
-  expect haul_supplies(edit shifts, edit line, budget: -50, :remaining) == 0
+  expect haul_supplies(edit shifts, edit line, budget: -50, :hours_left, is_filling: false) == 0
   expect loads(shifts[0]) == [3]
 }
 
@@ -37,7 +44,7 @@ fn filled_trains(
   budget: Int = 999,
 ) -> List<(Int, Int)> {
   var line = planned_line(legs), shifts: List<Shift> = [Shift(Assignment { engine }, hours)]
-  _ = haul_supplies(edit shifts, edit line, budget, :remaining, is_filling: true)
+  _ = haul_supplies(edit shifts, edit line, budget, :hours_left, is_filling: true)
   shifts[0].trips.map(trip => (trip.train.wagons, trip.train.route.size))
 }
 
