@@ -48,7 +48,7 @@ pub data Books {
 pub data Outcome {
   seasons_before: Size,
   finished_before: Size,
-  in_hand: List<Contract>,  // The contracts that were accepted and not yet over, as it began.
+  in_hand: List<Contract>,  // As the season began.
   shifts: List<Shift>,
   earned: Int,
   balances: Int,  // From the contracts that were fulfilled.
@@ -200,7 +200,7 @@ pub fn Company.set_filling(edit self, is_filling: Bool) { @is_filling = is_filli
 pub fn Company.accept(edit self, number: Int) -> Contract {
   claim succeeds
     == (Contract.all.get(number - 1) is some(asked)
-      and not (old @orders).has(asked)
+      and not (old @orders).was_accepted(asked)
       and asked.opens <= @seasons_played + 1 <= asked.due)
   claim @books == Books { ..old @books, contracts: @books.contracts }
   claim if succeeds {
@@ -209,7 +209,8 @@ pub fn Company.accept(edit self, number: Int) -> Contract {
 
   // It takes on that contract alone, and counts no train.
   claim every other: Contract {
-    @orders.has(other) == ((old @orders).has(other) or (succeeds and other.number() == number))
+    @orders.was_accepted(other)
+        == ((old @orders).was_accepted(other) or (succeeds and other.number() == number))
       and @orders.trains_run(other) == (old @orders).trains_run(other)
   }
 
@@ -217,7 +218,7 @@ pub fn Company.accept(edit self, number: Int) -> Contract {
   match @state_of(contract) {
     :open => {}
     :coming => fail Refusal.not_open_yet(contract)
-    :accepted | :fulfilled | :failed => fail Refusal.already_accepted(contract)
+    :in_hand | :fulfilled | :failed => fail Refusal.already_accepted(contract)
     :lapsed => fail Refusal.lapsed(contract)
   }
 
@@ -269,7 +270,7 @@ pub fn Company.play_season(edit self) -> Outcome {
   }
 
   // With no contract accepted, no train runs for one, and none brings or costs anything.
-  claim if (every contract: Contract { not @orders.has(contract) }) {
+  claim if (every contract: Contract { not @orders.was_accepted(contract) }) {
     result.balances == 0
       and result.forfeits == 0
       and every contract: Contract { traffic.carried(result.shifts, :contract(contract)) == 0 }
@@ -284,7 +285,7 @@ pub fn Company.play_season(edit self) -> Outcome {
   seasons_before = @seasons_played
   season = @season_number()
   finished_before = @line.finished_count
-  in_hand = @contracts_that_are(:accepted)
+  in_hand = @contracts_that_are(:in_hand)
   bills = @bills()
   var shifts = @shed.map(assignment => Shift(assignment, season_after(seasons_before).hours))
   proof traffic.idle_shifts_carry_nothing(shifts)

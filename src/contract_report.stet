@@ -10,7 +10,7 @@ fn row(firm: Company, contract: Contract) -> List<Text> {
   state: Text = match firm.state_of(contract) {
     :coming => "coming"
     :open => "open"
-    :accepted => "accepted, {firm.orders.trains_run(contract)} of {contract.trains} trains run"
+    :in_hand => "accepted, {firm.orders.trains_run(contract)} of {contract.trains} trains run"
     :fulfilled => "fulfilled"
     :failed => "failed"
     :lapsed => "lapsed"
@@ -102,7 +102,7 @@ pub fn news(firm: Company, outcome: Outcome, contract: Contract) -> Text {
     :fulfilled => "Contract {number} is fulfilled, and pays {pounds(contract.balance())}."
     :failed => "Contract {number} has failed, and forfeits {pounds(contract.forfeit())}."
       + " {why_no_more_trains(firm, outcome, contract)}"
-    :accepted =>
+    :in_hand =>
       "Contract {number} has run {firm.orders.trains_run(contract)} of {contract.trains} trains,"
         + " and is due by season {contract.due}. {why_no_more_trains(firm, outcome, contract)}"
     :coming | :open | :lapsed => panic("a contract in hand has been accepted")

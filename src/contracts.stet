@@ -48,22 +48,28 @@ pub fn Contract.prospect(self, face: Cliff, pieces: [Piece], engines: [Engine]) 
   Prospect { route, able: engines.filter(engine => @suits(engine, route)) }
 }
 
-pub type State = coming | open | accepted | fulfilled | failed | lapsed
+// A contract is `in_hand` from its acceptance until it's fulfilled or has failed.
+pub type State = coming | open | in_hand | fulfilled | failed | lapsed
 
 pub fn State.is_over(self) -> Bool { self is :fulfilled | :failed | :lapsed }
 
-// The contracts that a company has accepted, and the trains that each has run, by their position in
-// the table.
-pub type Orders { accepted: [Bool; 11] = [false; 11], trains: [Size; 11] = [0; 11] }
+// A company's record of one contract. `was_accepted` stays true after the contract is over.
+data Order { was_accepted: Bool = false, trains_run: Size = 0 }
+
+// A record for each contract, by its position in the table.
+pub type Orders { records: [Order; Contract.all.size] = [Order {}; Contract.all.size] }
   claim every contract: Contract {
-    @trains[Int(contract)] <= if @accepted[Int(contract)] { contract.trains } else { 0 }
+    order = @records[Int(contract)]
+    order.trains_run <= if order.was_accepted { contract.trains } else { 0 }
   }
 
 pub fn Orders.new() -> Orders { Orders {} }
 
-pub fn Orders.has(self, contract: Contract) -> Bool { @accepted[Int(contract)] }
+pub fn Orders.was_accepted(self, contract: Contract) -> Bool {
+  @records[Int(contract)].was_accepted
+}
 
-pub fn Orders.trains_run(self, contract: Contract) -> Size { @trains[Int(contract)] }
+pub fn Orders.trains_run(self, contract: Contract) -> Size { @records[Int(contract)].trains_run }
 
 pub fn Orders.add(edit self, contract: Contract) {
   claim every seasons_played: Int {
@@ -72,30 +78,30 @@ pub fn Orders.add(edit self, contract: Contract) {
     }
   }
 
-  @accepted[Int(contract)] = true
+  @records[Int(contract)].was_accepted = true
 }
 
 pub fn Orders.count_trains(edit self, contract: Contract, count: Size) {
-  proved require @has(contract) and @trains_run(contract) + count <= contract.trains
+  proved require @was_accepted(contract) and @trains_run(contract) + count <= contract.trains
 
-  @trains[Int(contract)] += count
+  @records[Int(contract)].trains_run += count
 }
 
 pub fn Orders.state_of(self, contract: Contract, season: Int) -> State {
   claim (result is :fulfilled) == (@trains_run(contract) == contract.trains)
-  claim if @has(contract) and season > contract.due { result is :fulfilled | :failed }
-  claim if result is :failed { @has(contract) and season > contract.due }
+  claim if @was_accepted(contract) and season > contract.due { result is :fulfilled | :failed }
+  claim if result is :failed { @was_accepted(contract) and season > contract.due }
 
-  if @has(contract) {
+  if @was_accepted(contract) {
     if @trains_run(contract) == contract.trains { return :fulfilled }
-    return if season <= contract.due { :accepted } else { :failed }
+    return if season <= contract.due { :in_hand } else { :failed }
   }
 
   if season < contract.opens { :coming } else if season <= contract.due { :open } else { :lapsed }
 }
 
 fn Orders.stake_in(self, contract: Contract, season: Int) -> Int {
-  is_short = contract.due == season and @state_of(contract, season) is :accepted
+  is_short = contract.due == season and @state_of(contract, season) is :in_hand
   if is_short { contract.forfeit() } else { 0 }
 }
 
@@ -110,9 +116,9 @@ pub fn Orders.at_stake(self, season: Int) -> Int {
 // trains.
 pub spec fn Orders.follows(self, before: Orders, season: Int) -> Bool {
   every contract: Contract {
-    @has(contract) == before.has(contract)
+    @was_accepted(contract) == before.was_accepted(contract)
       and (@trains_run(contract) == before.trains_run(contract)
-        or (before.has(contract)
+        or (before.was_accepted(contract)
           and season <= contract.due
           and before.trains_run(contract) < @trains_run(contract) <= contract.trains))
   }
@@ -120,13 +126,13 @@ pub spec fn Orders.follows(self, before: Orders, season: Int) -> Bool {
 
 // An accepted contract has paid a quarter of its fee, or all of it once all its trains have run.
 spec fn Orders.paid_for(self, contract: Contract) -> Int {
-  if not @has(contract) { return 0 }
+  if not @was_accepted(contract) { return 0 }
   if @trains_run(contract) == contract.trains { contract.fee } else { contract.fee / 4 }
 }
 
 // It has forfeited half of its fee if it came due without running them all.
 spec fn Orders.forfeited_for(self, contract: Contract, seasons_played: Int) -> Int {
-  is_short = @has(contract) and @trains_run(contract) != contract.trains
+  is_short = @was_accepted(contract) and @trains_run(contract) != contract.trains
   if is_short and contract.due <= seasons_played { contract.fee / 2 } else { 0 }
 }
 

@@ -129,8 +129,10 @@ fn obey(edit firm: Company, command: Command) -> List<Text> {
   claim every contract: Contract {
     (command is :next(_)
         or firm.orders.trains_run(contract) == (old firm.orders).trains_run(contract))
-      and if firm.orders.has(contract) != (old firm.orders).has(contract) {
-        firm.orders.has(contract) and command is :accept(number) and number == contract.number()
+      and if firm.orders.was_accepted(contract) != (old firm.orders).was_accepted(contract) {
+        firm.orders.was_accepted(contract)
+          and command is :accept(number)
+          and number == contract.number()
       }
   }
 

@@ -91,7 +91,7 @@ pub fn haul_contracts(
 
   var paid = 0
   for contract in Contract.all {
-    if orders.state_of(contract, season) is not :accepted { continue }
+    if orders.state_of(contract, season) is not :in_hand { continue }
     route = track.route_to(open_track, face, contract.town) else continue
     wanted = contract.trains - orders.trains_run(contract)
     count = haul_loads(edit shifts, contract, route, wanted)
