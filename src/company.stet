@@ -11,15 +11,18 @@ pub const survey_price = 40
 pub const shed_size = 3
 pub const concession_seasons = 24
 
-// Each engine can work for `hours` in the season.
-pub table Season | title: Str | hours: Size {
-  spring         | "Spring"   | 200
-  summer         | "Summer"   | 240
-  autumn         | "Autumn"   | 200
-  winter         | "Winter"   | 120
+// Each engine can work for `hours` in a season at this time of year.
+pub table TimeOfYear | title: Str | hours: Size {
+  spring             | "Spring"   | 200
+  summer             | "Summer"   | 240
+  autumn             | "Autumn"   | 200
+  winter             | "Winter"   | 120
 }
 
-pub fn season_after(seasons_played: Size) -> Season { Season.all[seasons_played % Season.all.size] }
+// A season is known by its number, which counts from 1. Season 1 is a spring.
+pub fn time_of_year(season_number: Int) -> TimeOfYear {
+  TimeOfYear.all[(season_number - 1) % TimeOfYear.all.size]
+}
 
 pub type Refusal =
   | too_dear(price: Int)
@@ -46,7 +49,7 @@ pub data Books {
 
 // What happened in one season.
 pub data Outcome {
-  seasons_before: Size,
+  season_number: Int,
   finished_before: Size,
   in_hand: List<Contract>,  // As the season began.
   shifts: List<Shift>,
@@ -77,7 +80,7 @@ pub type Company {
 
   // Each accepted contract that has come due was either paid in full or forfeited, exactly once.
   claim @books.contracts == @orders.fees_paid()
-  claim @books.forfeits == @orders.fees_forfeited(@seasons_played)
+  claim @books.forfeits == @orders.forfeited_before(@seasons_played + 1)
 
   // All track is on surveyed ground, and gets its price and its supplies from what's really there.
   claim @line.lies_on(@face)
@@ -92,7 +95,7 @@ pub fn Company.bills(self) -> Int {
   overheads + @shed.sum(assignment => assignment.engine.upkeep)
 }
 
-// The season that's about to be played, counting from 1.
+// The number of the season that's about to be played.
 pub fn Company.season_number(self) -> Int { @seasons_played + 1 }
 
 pub fn Company.state_of(self, contract: Contract) -> State {
@@ -245,7 +248,7 @@ pub fn Company.play_season(edit self) -> Outcome {
 
   // Each engine in the shed works one shift, of the season's hours.
   claim result.shifts.size == @shed.size and every s, shift in result.shifts {
-    shift.assignment == @shed[s] and shift.hours == season_after(old @seasons_played).hours
+    shift.assignment == @shed[s] and shift.hours == time_of_year(old @seasons_played + 1).hours
   }
 
   // Every train runs from the harbour over finished track, and so is limited by all that it passes.
@@ -263,7 +266,7 @@ pub fn Company.play_season(edit self) -> Outcome {
     == traffic.carried(result.shifts, :supplies)
 
   // A contract counts just the whole loads that were hauled for it, after acceptance and in time.
-  claim @orders.follows(old @orders, @seasons_played)
+  claim @orders.follows(old @orders, old @seasons_played + 1)
   claim every contract: Contract {
     traffic.carried(result.shifts, :contract(contract))
       == traffic.credited(:contract(contract), old @orders, @orders)
@@ -282,29 +285,28 @@ pub fn Company.play_season(edit self) -> Outcome {
     traffic.carried(result.shifts, :freight(town)) <= town.demand
   }
 
-  seasons_before = @seasons_played
-  season = @season_number()
+  season_number = @season_number()
   finished_before = @line.finished_count
   in_hand = @contracts_that_are(:in_hand)
   bills = @bills()
-  var shifts = @shed.map(assignment => Shift(assignment, season_after(seasons_before).hours))
+  var shifts = @shed.map(assignment => Shift(assignment, time_of_year(season_number).hours))
   proof traffic.idle_shifts_carry_nothing(shifts)
 
   // Supplies go first, for their share of the hours. The crew can't count on takings that haven't
   // come yet, and keeps back the forfeit of each contract that's due now, in case it falls short.
-  kept_back = @orders.at_stake(season)
+  kept_back = @orders.at_stake(season_number)
   first_budget = @cash - bills - kept_back
   var spent =
     traffic.haul_supplies(edit shifts, edit @line, first_budget, :supply_share, @is_filling)
 
   // Contracts and then freight come next, but not over the track that was just finished.
   open_track = @line.pieces[..finished_before]
-  balances = traffic.haul_contracts(edit shifts, edit @orders, season, open_track, @face)
+  balances = traffic.haul_contracts(edit shifts, edit @orders, season_number, open_track, @face)
   earned = traffic.haul_freight(edit shifts, open_track, @face)
 
   // A contract that was just fulfilled is no longer at stake. What still is, is lost.
-  forfeits = @orders.at_stake(season)
-  proof contracts.forfeits_add_up(old @orders, @orders, season)
+  forfeits = @orders.at_stake(season_number)
+  proof contracts.forfeits_add_up(old @orders, @orders, season_number)
 
   // Supplies go again, so that no hours are wasted. By now the season's takings and debts are
   // known, and the crew may spend all the cash that it would otherwise end with.
@@ -320,7 +322,7 @@ pub fn Company.play_season(edit self) -> Outcome {
   @books.forfeits += forfeits
   @seasons_played += 1
   Outcome {
-    seasons_before,
+    season_number,
     finished_before,
     in_hand,
     shifts,

@@ -72,9 +72,9 @@ pub fn Orders.was_accepted(self, contract: Contract) -> Bool {
 pub fn Orders.trains_run(self, contract: Contract) -> Size { @records[Int(contract)].trains_run }
 
 pub fn Orders.add(edit self, contract: Contract) {
-  claim every seasons_played: Int {
-    if seasons_played < contract.due {
-      @fees_forfeited(seasons_played) == (old self).fees_forfeited(seasons_played)
+  claim every season_number: Int {
+    if season_number <= contract.due {
+      @forfeited_before(season_number) == (old self).forfeited_before(season_number)
     }
   }
 
@@ -87,39 +87,48 @@ pub fn Orders.count_trains(edit self, contract: Contract, count: Size) {
   @records[Int(contract)].trains_run += count
 }
 
-pub fn Orders.state_of(self, contract: Contract, season: Int) -> State {
+pub fn Orders.state_of(self, contract: Contract, season_number: Int) -> State {
   claim (result is :fulfilled) == (@trains_run(contract) == contract.trains)
-  claim if @was_accepted(contract) and season > contract.due { result is :fulfilled | :failed }
-  claim if result is :failed { @was_accepted(contract) and season > contract.due }
+  claim if @was_accepted(contract) and season_number > contract.due {
+    result is :fulfilled | :failed
+  }
+
+  claim if result is :failed { @was_accepted(contract) and season_number > contract.due }
 
   if @was_accepted(contract) {
     if @trains_run(contract) == contract.trains { return :fulfilled }
-    return if season <= contract.due { :in_hand } else { :failed }
+    return if season_number <= contract.due { :in_hand } else { :failed }
   }
 
-  if season < contract.opens { :coming } else if season <= contract.due { :open } else { :lapsed }
+  if season_number < contract.opens {
+    :coming
+  } else if season_number <= contract.due {
+    :open
+  } else {
+    :lapsed
+  }
 }
 
-fn Orders.stake_in(self, contract: Contract, season: Int) -> Int {
-  is_short = contract.due == season and @state_of(contract, season) is :in_hand
+fn Orders.stake_in(self, contract: Contract, season_number: Int) -> Int {
+  is_short = contract.due == season_number and @state_of(contract, season_number) is :in_hand
   if is_short { contract.forfeit() } else { 0 }
 }
 
 // What the season would end by forfeiting, if no more trains ran.
-pub fn Orders.at_stake(self, season: Int) -> Int {
+pub fn Orders.at_stake(self, season_number: Int) -> Int {
   claim result >= 0
 
-  Contract.all.sum(contract => @stake_in(contract, season))
+  Contract.all.sum(contract => @stake_in(contract, season_number))
 }
 
 // The same contracts are accepted, and only those that were in hand that season have run more
 // trains.
-pub spec fn Orders.follows(self, before: Orders, season: Int) -> Bool {
+pub spec fn Orders.follows(self, before: Orders, season_number: Int) -> Bool {
   every contract: Contract {
     @was_accepted(contract) == before.was_accepted(contract)
       and (@trains_run(contract) == before.trains_run(contract)
         or (before.was_accepted(contract)
-          and season <= contract.due
+          and season_number <= contract.due
           and before.trains_run(contract) < @trains_run(contract) <= contract.trains))
   }
 }
@@ -130,25 +139,26 @@ spec fn Orders.paid_for(self, contract: Contract) -> Int {
   if @trains_run(contract) == contract.trains { contract.fee } else { contract.fee / 4 }
 }
 
-// It has forfeited half of its fee if it came due without running them all.
-spec fn Orders.forfeited_for(self, contract: Contract, seasons_played: Int) -> Int {
+// As that season begins, it has forfeited half of its fee if it came due without running them all.
+spec fn Orders.forfeited_for(self, contract: Contract, season_number: Int) -> Int {
   is_short = @was_accepted(contract) and @trains_run(contract) != contract.trains
-  if is_short and contract.due <= seasons_played { contract.fee / 2 } else { 0 }
+  if is_short and contract.due < season_number { contract.fee / 2 } else { 0 }
 }
 
 pub spec fn Orders.fees_paid(self) -> Int { Contract.all.sum(contract => @paid_for(contract)) }
 
-pub spec fn Orders.fees_forfeited(self, seasons_played: Int) -> Int {
-  Contract.all.sum(contract => @forfeited_for(contract, seasons_played))
+pub spec fn Orders.forfeited_before(self, season_number: Int) -> Int {
+  Contract.all.sum(contract => @forfeited_for(contract, season_number))
 }
 
 // A season forfeits just what's still at stake after its trains, and undoes no earlier forfeit.
-pub proof fn forfeits_add_up(before: Orders, after: Orders, season: Int) {
-  require after.follows(before, season)
-  claim after.fees_forfeited(season) == before.fees_forfeited(season - 1) + after.at_stake(season)
+pub proof fn forfeits_add_up(before: Orders, after: Orders, season_number: Int) {
+  require after.follows(before, season_number)
+  claim after.forfeited_before(season_number + 1)
+    == before.forfeited_before(season_number) + after.at_stake(season_number)
 
   prove every contract: Contract {
-    after.forfeited_for(contract, season)
-      == before.forfeited_for(contract, season - 1) + after.stake_in(contract, season)
+    after.forfeited_for(contract, season_number + 1)
+      == before.forfeited_for(contract, season_number) + after.stake_in(contract, season_number)
   }
 }

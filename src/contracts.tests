@@ -161,12 +161,12 @@ fn CheckedGame.play_season(edit self) {
 type Delay = Int where 0 <= it <= 4
 
 fn CheckedGame.play_gentle_season(edit self, delays: [Delay; 11]) {
-  season = @firm.season_number()
+  season_number = @firm.season_number()
   for i, delay in delays {
-    if delay < 4 and season == 2 * i + 1 + delay { @accept(i + 1) }
+    if delay < 4 and season_number == 2 * i + 1 + delay { @accept(i + 1) }
   }
 
-  _ = play(edit @firm, gentle_line(season))
+  _ = play(edit @firm, gentle_line(season_number))
   @play_season()
 }
 

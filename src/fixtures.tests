@@ -67,7 +67,7 @@ pub const late_start = "{sawmill}; buy mogul; next; {quarry}{"; next".repeat(14)
 pub const last_season = "{late_start}{"; next".repeat(8)}"
 
 // What to type in each season, to build a line through every town that no grade over 3% limits.
-pub table gentle_line(season: Int) -> Text {
+pub table gentle_line(season_number: Int) -> Text {
   1    => "{sawmill}; buy mogul"
   2    => "survey 3; survey 5; survey 6; to Q 390; spur 4; to quarry"
   5    => "survey 4; survey 7; survey 8; to E 730; spur 4; to G 770; spur 4; to mine"

@@ -175,9 +175,9 @@ const contract_terms: List<(Int, Int, Town, Int, Int, Int)> = [
 pub data Order { number: Int, last: Int, town: Town, trains_left: Int, wagons: Int, fee: Int }
 
 // Returns none unless the contract is open in that season.
-pub fn new_order(number: Int, season: Int) -> Order? {
+pub fn new_order(number: Int, season_number: Int) -> Order? {
   (first, last, town, trains_left, wagons, fee) = contract_terms[number - 1]
-  if first <= season <= last {
+  if first <= season_number <= last {
     Order { number, last, town, trains_left, wagons, fee }
   } else {
     none

@@ -118,7 +118,7 @@ pub fn describe(firm: Company, outcome: Outcome) -> List<Text> {
     every trip in shift.trips { trip.train.route.is_prefix_of(firm.line.pieces) }
   }
 
-  var lines: List<Text> = ["== {date(outcome.seasons_before)} =="]
+  var lines: List<Text> = ["== {date(outcome.season_number)} =="]
   lines += trains_table(outcome)
   if work_done(firm, outcome) is some(text) { lines.push(text) }
   lines += town_news(firm, outcome)

@@ -86,8 +86,8 @@ test "freight from the upper towns is promised in season 23, but not in season 2
   // The line waits one piece short of the town. With no sawmill, the money wouldn't last.
   _ = play(edit firm, "{whole_line}; fill on; supply 70")
   while model.distance_to(town, firm.line.pieces, firm.face) is not none { firm.unplan(1) }
-  season = each(23, 24)
-  while firm.season_number() < season { _ = firm.play_season() }
+  arrival = each(23, 24)
+  while firm.season_number() < arrival { _ = firm.play_season() }
 
   _ = play(edit firm, "to {target}; buy mallet; supply 100")
   expect check_promises(edit firm)

@@ -5,16 +5,16 @@ import ./contract_report
 import ./format { pounds, tabulate }
 import ./track { Line }
 
-pub fn date(seasons_played: Size) -> Text {
-  year = seasons_played / company.Season.all.size + 1
-  "{company.season_after(seasons_played).title} of year {year}"
+pub fn date(season_number: Int) -> Text {
+  year = season_number.ceil_div(company.TimeOfYear.all.size)
+  "{company.time_of_year(season_number).title} of year {year}"
 }
 
 pub fn summary(firm: Company) -> List<Text> {
-  season = company.season_after(firm.seasons_played)
+  season_number = firm.season_number()
   [
-    "{date(firm.seasons_played)} (season {firm.season_number()} of {company.concession_seasons}),"
-      + " with {season.hours} hours for each engine.",
+    "{date(season_number)} (season {season_number} of {company.concession_seasons}),"
+      + " with {company.time_of_year(season_number).hours} hours for each engine.",
     "Cash {pounds(firm.cash)}, and bills of {pounds(firm.bills())} a season. {railhead(firm.line)}",
   ] + firm.contracts_that_are(:open).map(contract => contract_report.invitation(contract))
 }

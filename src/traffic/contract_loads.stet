@@ -76,7 +76,7 @@ pub spec fn credited(cargo: Cargo, before: Orders, after: Orders) -> Int {
 pub fn haul_contracts(
   edit shifts: List<Shift>,
   edit orders: Orders,
-  season: Int,
+  season_number: Int,
   open_track: [Piece],
   face: Cliff,
 ) -> Int {
@@ -86,12 +86,12 @@ pub fn haul_contracts(
     carried(shifts, cargo) == carried(old shifts, cargo) + credited(cargo, old orders, orders)
   }
 
-  claim orders.follows(old orders, season)
+  claim orders.follows(old orders, season_number)
   claim result == orders.fees_paid() - (old orders).fees_paid()
 
   var paid = 0
   for contract in Contract.all {
-    if orders.state_of(contract, season) is not :in_hand { continue }
+    if orders.state_of(contract, season_number) is not :in_hand { continue }
     route = track.route_to(open_track, face, contract.town) else continue
     wanted = contract.trains - orders.trains_run(contract)
     count = haul_loads(edit shifts, contract, route, wanted)
