@@ -72,6 +72,11 @@ pub fn Orders.was_accepted(self, contract: Contract) -> Bool {
 pub fn Orders.trains_run(self, contract: Contract) -> Size { @records[Int(contract)].trains_run }
 
 pub fn Orders.add(edit self, contract: Contract) {
+  // Taking on a contract brings its advance, and no forfeit unless it's already overdue.
+  claim if not (old self).was_accepted(contract) {
+    @fees_paid() == (old self).fees_paid() + contract.fee / 4
+  }
+
   claim every season_number: Int {
     if season_number <= contract.due {
       @forfeited_before(season_number) == (old self).forfeited_before(season_number)
@@ -79,6 +84,12 @@ pub fn Orders.add(edit self, contract: Contract) {
   }
 
   @records[Int(contract)].was_accepted = true
+
+  // The sum is easier to follow one contract at a time.
+  prove every other: Contract {
+    is_new = other == contract and not (old self).was_accepted(contract)
+    @paid_for(other) == (old self).paid_for(other) + if is_new { other.fee / 4 } else { 0 }
+  }
 }
 
 pub fn Orders.count_trains(edit self, contract: Contract, count: Size) {
