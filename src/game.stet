@@ -1,6 +1,6 @@
 // Carries out the player's commands, and words the replies.
 import ./cliff
-import ./commands { Command, Count, Mistake, Verb }
+import ./commands { Command, Count, Mistake }
 import ./company { Company }
 import ./contract_report
 import ./contracts { Contract }

@@ -21,9 +21,11 @@ pub fn after(command: Command, firm: Company) -> List<Text> {
 // `next` asks after each season, and stops at a warning.
 pub fn between_seasons(firm: Company) -> List<Text> { coming_losses(firm) }
 
-// A forecast's report already shows any forfeit or debt. `trial` is the company as the forecast
-// season would leave it.
-pub fn after_forecast(trial: Company) -> List<Text> { lost_concession(trial) }
+// `forecast` warns only of the concession, since its report already shows any forfeit or debt.
+// `trial` is the company as the season would leave it.
+pub fn after_forecast(trial: Company) -> List<Text> {
+  if lost_concession(trial) is some(warning) { [warning] } else { [] }
+}
 
 // Warns if no engine in the shed could take the contract's load over the plan.
 fn unsuitable_shed(firm: Company, number: Int) -> List<Text> {
@@ -51,27 +53,25 @@ fn missed_towns(firm: Company) -> List<Text> {
 
 // Tries out the coming season on a copy of the company, and warns of each loss that it brings.
 fn coming_losses(firm: Company) -> List<Text> {
-  var trial = copy firm
-  outcome = trial.play_season()
-  forfeits(trial, outcome.in_hand) + lost_concession(trial) + ruin(trial)
+  var trial = copy firm, warnings = List<Text>()
+  for contract in trial.play_season().in_hand {
+    if trial.state_of(contract) is :failed { warnings.push(forfeit(contract)) }
+  }
+
+  if lost_concession(trial) is some(warning) { warnings.push(warning) }
+  if trial.ending() == :bankrupt {
+    warnings.push("Warning: as things stand, the money will run out this season.")
+  }
+
+  warnings
 }
 
-fn forfeits(trial: Company, were_in_hand: [Contract]) -> List<Text> {
-  were_in_hand.filter(contract => trial.state_of(contract) is :failed).map(contract => {
-    as_things_stand(
-      "contract {contract.number()} will fail this season, and forfeit {pounds(contract.forfeit())}"
-    )
-  })
+fn forfeit(contract: Contract) -> Text {
+  "Warning: as things stand, contract {contract.number()} will fail this season,"
+    + " and forfeit {pounds(contract.forfeit())}."
 }
 
-fn lost_concession(trial: Company) -> List<Text> {
-  if not trial.has_lost_concession() { return [] }
-  [as_things_stand("the concession will end this season, with the line short of the plateau")]
+fn lost_concession(trial: Company) -> Text? {
+  if not trial.has_lost_concession() { return none }
+  "Warning: as things stand, the concession will end this season, with the line short of the plateau."
 }
-
-fn ruin(trial: Company) -> List<Text> {
-  if trial.ending() != :bankrupt { return [] }
-  [as_things_stand("the money will run out this season")]
-}
-
-fn as_things_stand(loss: Str) -> Text { "Warning: as things stand, {loss}." }
