@@ -24,60 +24,52 @@ None.
    and is true: a `next` typed straight after it brings that loss.
 
 ## Other rules
-The game's `rules`, `engines` and `contracts` commands give the prices and the main rules, as does
-README.md. These are the rest.
+README.md gives the main rules, and the game's `rules`, `engines` and `contracts` commands add the
+prices and terms. These are the rest.
 
 ### Track
-- The line is one chain that never goes down, has no branches, and ends where it meets the plateau.
+- The line is one chain with no branches, and ends where it meets the plateau.
 - Columns A and U take only spurs, so there's always room to reverse. The line climbs out of a spur.
-- A length takes its price and supplies from the ground where it ends. The plateau counts as meadow,
-  and needs no survey.
+- A length takes its supplies, like its price, from the ground where it ends. The plateau is meadow.
 - `to` puts its steeper lengths first, except that the last length to the plateau always climbs.
 - A spur that crosses a town doesn't join it, though the map draws it through the town.
 - The map shows an unsurveyed slope's number in its middle, or one column west if a town is there.
 
 ### Trains and seasons
-- Play goes on after the plateau is reached, until the concession ends.
 - An engine works 200 hours in spring and autumn, 240 in summer and 120 in winter. A round trip takes
   4 hours, plus 1 for every two lengths, 1 for every 60 ft and 2 for each spur, each rounded up.
 - The shed holds three engines. They sell for half their price, and don't count toward the score.
-- A town sends freight from the season after it's joined. The report says so, unless the game ends.
-- The freight trip that earns most for each hour is run first, by whichever engine does it best.
-  A tie goes to the first engine in the shed, and then to the lowest town.
-- `next COUNT` stops early at a warning that begins "as things stand", or if the plan ends short of the
-  plateau and has all been built. It also stops before a season in which a contract opens, if some
-  kind of engine, owned or not, could take its load over the plan.
-- A command that's refused changes nothing.
+- If freight trips earn equally for each hour, the first engine in the shed goes first, and then the
+  lowest town.
+- Besides stopping before a loss, `next COUNT` stops if the plan ends short of the plateau and has all
+  been built. It also stops before a season in which a contract opens, if some kind of engine, owned
+  or not, could take its load over the plan.
 - A game isn't saved, but the same cliff and commands always give the same game.
 
 ### Supplies
 - A spur at the railhead already limits supply trains, since they reverse on it to reach the work.
-- The crew begins no piece with money that the season's bills need, or that a contract in its last
-  season would forfeit, until that's fulfilled.
+- The crew begins no piece with money that the season's bills need, or with the forfeit of a contract
+  that's in its last season and not yet fulfilled.
 - While the crew waits for money, supplies lose their share of the hours to other trains. A piece that
   the season's takings pay for may then wait a season, and is reported as waiting for supplies.
-- `fill on` and `fill off` are free, and hold for all engines, even those bought later. A game starts
-  with filling off. `engines` shows the setting, even if the shed is empty.
-- A filled train supplies the pieces in order, and the last may get only part of what it needs. It's
-  one train to that piece, for its hours, its limit and its row in the report. It leaves no emptied
-  wagons behind, so rules 1 and 2 apply to the whole train, all the way.
+- The setting for filling holds for all engines, even those bought later. `engines` shows it, even if
+  the shed is empty.
+- A filled train supplies the pieces in order, and the last may get only part of what it needs. It
+  leaves no emptied wagons behind, so rules 1 and 2 apply to the whole train, all the way.
 - It stops short of a piece if the trip wouldn't fit in its supply share or the hours left after
   freight, if the crew can't yet afford the piece, or if it couldn't get there with one more wagon.
 
 ### Contracts
-- Every cliff offers the same eleven. Their loads are extra to a town's freight, and earn no fares.
-- A contract can be accepted once, in any season that it's open, and can't be cancelled.
-- Contract trains run after supplies have had their share of the hours, and before freight, from the
-  season after their town is joined. The lowest number runs all that it can, and then the next,
-  even if it can no longer be finished in time.
-- Each train goes to the engine with least pull that can take the whole load and has the hours. A tie
-  goes to the first in the shed.
+- Their loads are extra to a town's freight, and earn no fares.
+- Contract trains run after supplies have had their share of the hours, and before freight. The lowest
+  number runs all that it can, and then the next, even if it can no longer be finished in time.
 - The crew can spend what the last train brings in the same season.
 - A forfeit is paid with its season's bills, even in season 24. The company keeps the advance.
 
 ### Reports
 - If several stretches allow equally few wagons, a report names the one nearest the harbour.
 - If a grade grows during a season, its row in the report names the part that all its trains used.
+- A report says that a newly joined town's freight starts next season, unless the game ends.
 - A report gives the first reason that applies for a contract being short: its town wasn't open, no
   engine in the shed could take the load, or the hours ran out.
 - Even the report of a season that ends the game may say that a piece "is waiting", or that a contract
