@@ -18,7 +18,7 @@ None.
 7. Supplies, contracts and freight share the same engine hours, and every pound is accounted for.
 8. A contract is fulfilled only by its full count of whole loads, hauled to its town, after
    acceptance and in time. Each accepted contract that comes due is either paid in full or forfeited,
-   exactly once, and no other moves any money.
+   exactly once.
 9. After any command that changes a game which goes on, the reply warns of each forfeit, lost
    concession or ruin that the coming season would bring. Each such warning begins "as things stand",
    and is true: a `next` typed straight after it brings that loss.
@@ -60,7 +60,7 @@ prices and terms. These are the rest.
   freight, if the crew can't yet afford the piece, or if it couldn't get there with one more wagon.
 
 ### Contracts
-- Their loads are extra to a town's freight, and earn no fares.
+- A contract's loads are extra to a town's freight, and earn no fares.
 - Contract trains run after supplies have had their share of the hours, and before freight. The lowest
   number runs all that it can, and then the next, even if it can no longer be finished in time.
 - The crew can spend what the last train brings in the same season.
